@@ -1,0 +1,23 @@
+# Notes
+
+## Open questions about the spec
+- **Does a team with a missed exchange time get a rank at the finish?** With no group start, its
+  finish time would be its total. But the spec makes the total a sum of leg times, and two of those
+  are unknown, so it gets none. It still has its place on the road.
+- **Do other teams get ranks while one team's time is missing?** Yes, among the teams whose times
+  are known, since otherwise nothing could be shown during a race. The table says it's incomplete.
+- **How are ties settled?** They aren't. Equal times share a place (1, 2, 2, 4), since breaking a tie
+  by the order on the road would go against "whatever the order on the road".
+- **What is the cutoff?** Races use both a fixed time and a gap behind the first team to reach the
+  exchange, so each leg may have either.
+
+## Rules that must always hold
+1. A team's total is exactly the sum of its runners' leg times, in whole seconds, including after a
+   group start.
+2. Standings follow that total, whatever the order on the road. Being sent off early never saves a
+   team a second.
+3. A missing time is shown as unknown, and never produces a rank or a place gained.
+4. An impossible entry is flagged, and no result rests on it until it's put right.
+5. After a correction, the results are as if the right entry had been made at first, and the old
+   entry can still be read. A refused call changes nothing.
+6. A runner who holds the pace that we give hands over the sash before the cutoff.
