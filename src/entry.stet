@@ -1,0 +1,30 @@
+// What a timekeeper writes in the book.
+
+import ./race { Checkpoint, Race, Seconds }
+import ./refusal { Refusal }
+
+// A team's runner reached a checkpoint. Teams count from 0.
+pub data Passing { team: Int, at: Checkpoint, clock: Seconds }
+
+// These teams' runners set off on `leg` together, without waiting for their teammates.
+pub data GroupStart { leg: Int, clock: Seconds, teams: List<Int> }
+
+pub type Entry = passing(Passing) | group_start(GroupStart)
+
+// Refuses an entry that makes no sense in this race, whatever else is in the book.
+pub fn Entry.check(self, race: Race) fails Refusal {
+  match self {
+    :passing(passing) => {
+      race.check_team(passing.team)
+      race.check_checkpoint(passing.at)
+      if passing.clock < 0 { fail :negative_time }
+    }
+    :group_start(start) => {
+      race.check_leg(start.leg)
+      if start.leg == 0 { fail :no_exchange_there }
+      if start.teams.is_empty() { fail :no_teams }
+      for team in start.teams { race.check_team(team) }
+      if start.clock < 0 { fail :negative_time }
+    }
+  }
+}

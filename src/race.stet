@@ -1,0 +1,41 @@
+// What's settled before the start: the teams, the legs, and how fast anyone could run.
+
+import ./refusal { Refusal }
+
+// A time on the race clock, which starts at 0 with the first leg, or a span of it.
+pub type Seconds = i32
+pub type Meters = i32
+pub type SecondsPerKm = i32
+
+pub data Leg { meters: Meters }
+
+// Any spot where a time is taken. Legs count from 0, and `meters` is from the start of the leg. So
+// an exchange, or the finish, is at the full length of the leg that ends there.
+pub data Checkpoint { leg: Int, meters: Meters }
+
+pub type Race {
+  pub readonly team_count: i32,
+  pub readonly legs: List<Leg>,
+  pub readonly fastest_pace: SecondsPerKm,
+}
+
+pub fn Race.new(team_count: i32, legs: [Leg], fastest_pace: SecondsPerKm) -> Race fails Refusal {
+  if team_count < 1 { fail :no_teams }
+  if legs.is_empty() { fail :no_legs }
+  if legs.any(leg => leg.meters < 1) { fail :bad_distance }
+  if fastest_pace < 1 { fail :bad_pace }
+  Race { team_count, legs, fastest_pace }
+}
+
+pub fn Race.check_team(self, team: Int) fails Refusal {
+  if not 0 <= team < @team_count { fail :no_such_team }
+}
+
+pub fn Race.check_leg(self, leg: Int) fails Refusal {
+  if not 0 <= leg < @legs.size { fail :no_such_leg }
+}
+
+pub fn Race.check_checkpoint(self, at: Checkpoint) fails Refusal {
+  @check_leg(at.leg)
+  if not 1 <= at.meters <= @legs[at.leg].meters { fail :bad_distance }
+}

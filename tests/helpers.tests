@@ -1,0 +1,18 @@
+import ../ekiden { Book }
+import ../src/entry { Entry, GroupStart, Passing }
+import ../src/race { Checkpoint, Leg, Meters, Seconds }
+
+// Three legs of 5 km, each of which takes at least 600 seconds.
+pub fn new_book(team_count: i32 = 3) -> Book {
+  Book.new(team_count, List.filled(3, Leg { meters: 5000 }), 120)
+}
+
+pub fn passing(team: Int, leg: Int, meters: Meters, clock: Seconds) -> Entry {
+  :passing(Passing { team, at: Checkpoint { leg, meters }, clock })
+}
+
+pub fn arrival(team: Int, leg: Int, clock: Seconds) -> Entry { passing(team, leg, 5000, clock) }
+
+pub fn group_start(leg: Int, clock: Seconds, teams: [Int]) -> Entry {
+  :group_start(GroupStart { leg, clock, teams })
+}
