@@ -1,14 +1,14 @@
 // A correctable time book for an ekiden, for a C program that keeps the stopwatch and the display.
 
-import ./src/entry { Entry }
+import ./src/entry { Entry, Line, LineState }
 import ./src/race { Leg, Race, SecondsPerKm }
 import ./src/refusal { Refusal }
 
 // A `fastest_pace` that suits any road race: 2:00 per km is inside the world record for 1,000 m.
 export const usual_fastest_pace: SecondsPerKm = 120
 
-// The record of one race.
-pub type Book { race: Race, lines: List<Entry> = [] }
+// The record of one race. As on paper, a wrong line is struck out and never erased.
+pub type Book { race: Race, lines: List<Line> = [] }
 
 // Opens an empty book. Times that mean running faster than `fastest_pace` are impossible.
 export fn Book.new(team_count: i32, legs: [Leg], fastest_pace: SecondsPerKm) -> Book fails Refusal {
@@ -18,10 +18,57 @@ export fn Book.new(team_count: i32, legs: [Leg], fastest_pace: SecondsPerKm) -> 
 // Writes an entry on a new line, and returns the line's number, from 0. Entries may come in any
 // order.
 export fn Book.enter(edit self, entry: Entry) -> Int fails Refusal {
+  claim if fails { self == old self }
+  claim if succeeds {
+    result == old @lines.size and @lines == old @lines + [Line { entry, state: :stands }]
+  }
+
   entry.check(@race)
-  @lines.push(entry)
+  @lines.push(Line { entry, state: :stands })
   @lines.size - 1
 }
 
-// Returns every line that was ever written, in order.
-export fn Book.history(self) -> List<Entry> { @lines }
+// Strikes out a line, writes `entry` on a new one, and returns the new line's number.
+export fn Book.correct(edit self, line: Int, entry: Entry) -> Int fails Refusal {
+  claim if fails { self == old self }
+  claim if succeeds {
+    result == old @lines.size
+      and @lines.size == result + 1
+      and is_struck_out(line, :replaced_by(result), old @lines, @lines[..result])
+      and @lines[result] == Line { entry, state: :stands }
+  }
+
+  @check_stands(line)
+  correction = @enter(entry)
+  @lines[line].state = :replaced_by(correction)
+  correction
+}
+
+// Strikes out a line that shouldn't have been written at all.
+export fn Book.withdraw(edit self, line: Int) fails Refusal {
+  claim succeeds == old (@lines.get(line)?.state == :stands)
+  claim if fails { self == old self } else { is_struck_out(line, :withdrawn, old @lines, @lines) }
+
+  @check_stands(line)
+  @lines[line].state = :withdrawn
+}
+
+// Returns every line that was ever written, in order. Free it with `ekiden_drop_LineList`.
+export fn Book.history(self) -> List<Line> { @lines }
+
+// Correcting a struck-out line would leave two corrections of it standing.
+fn Book.check_stands(self, line: Int) fails Refusal {
+  found = @lines.get(line) else fail :no_such_line
+  if found.state is not :stands { fail :already_struck_out }
+}
+
+// The only difference between `before` and `after` is the state of one line that stood.
+spec fn is_struck_out(line: Int, state: LineState, before: [Line], after: [Line]) -> Bool {
+  0 <= line < before.size
+    and after.size == before.size
+    and before[line].state is :stands
+    and every at in 0..before.size {
+      after[at].entry == before[at].entry
+        and after[at].state == if at == line { state } else { before[at].state }
+    }
+}

@@ -11,6 +11,11 @@ pub data GroupStart { leg: Int, clock: Seconds, teams: List<Int> }
 
 pub type Entry = passing(Passing) | group_start(GroupStart)
 
+// Only a line that stands counts. `replaced_by` holds the number of the line that corrected it.
+pub type LineState = stands | withdrawn | replaced_by(Int)
+
+pub data Line { entry: Entry, state: LineState }
+
 // Refuses an entry that makes no sense in this race, whatever else is in the book.
 pub fn Entry.check(self, race: Race) fails Refusal {
   match self {

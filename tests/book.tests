@@ -1,4 +1,5 @@
 import ../ekiden { Book }
+import ../src/entry { Line }
 import ../src/race { Leg }
 import ./helpers { arrival, group_start, new_book, passing }
 
@@ -16,7 +17,8 @@ test "entries are numbered in the order that they're written" {
   expect book.enter(arrival(2, 2, 3000)) == 0
   expect book.enter(group_start(1, 0, [0, 2])) == 1
   expect book.enter(passing(0, 0, 1, 0)) == 2
-  expect book.history() == [arrival(2, 2, 3000), group_start(1, 0, [0, 2]), passing(0, 0, 1, 0)]
+  entries = book.history().map(line => line.entry)
+  expect entries == [arrival(2, 2, 3000), group_start(1, 0, [0, 2]), passing(0, 0, 1, 0)]
 }
 
 test "an entry that isn't about this race is refused" {
@@ -31,4 +33,28 @@ test "an entry that isn't about this race is refused" {
   expect book.enter(group_start(1, 900, [0, 3])) fails :no_such_team
   expect book.enter(group_start(1, -1, [0])) fails :negative_time
   expect book.history() == []
+}
+
+test "corrected and withdrawn lines can still be read" {
+  var book = new_book()
+  first = book.enter(arrival(0, 0, 9000))
+  second = book.correct(first, arrival(1, 0, 900))
+  book.withdraw(second)
+  expect book.history() == [
+    Line { entry: arrival(0, 0, 9000), state: :replaced_by(1) },
+    Line { entry: arrival(1, 0, 900), state: :withdrawn },
+  ]
+}
+
+test "a refused correction changes nothing" {
+  var book = new_book()
+  stale = book.enter(arrival(0, 0, 9000))
+  current = book.correct(stale, arrival(0, 0, 900))
+  before = book.history()
+  expect book.correct(stale, arrival(0, 0, 901)) fails :already_struck_out
+  expect book.withdraw(stale) fails :already_struck_out
+  expect book.correct(each(-1, 2), arrival(0, 0, 901)) fails :no_such_line
+  expect book.withdraw(each(-1, 2)) fails :no_such_line
+  expect book.correct(current, arrival(0, 0, -1)) fails :negative_time
+  expect book.history() == before
 }
