@@ -21,3 +21,9 @@
 5. After a correction, the results are as if the right entry had been made at first, and the old
    entry can still be read. A refused call changes nothing.
 6. A runner who holds the pace that we give hands over the sash before the cutoff.
+
+## Other rules
+- The same time entered twice is accepted. Two different times for one spot are flagged, and the
+  later entry doesn't win.
+- A runner may be in a group start in the very second that the teammate arrives, or not. The entry
+  decides.

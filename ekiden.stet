@@ -3,6 +3,7 @@
 import ./src/entry { Entry, Line, LineState }
 import ./src/race { Leg, Race, SecondsPerKm }
 import ./src/refusal { Refusal }
+import ./src/results { Results }
 
 // A `fastest_pace` that suits any road race: 2:00 per km is inside the world record for 1,000 m.
 export const usual_fastest_pace: SecondsPerKm = 120
@@ -55,6 +56,9 @@ export fn Book.withdraw(edit self, line: Int) fails Refusal {
 
 // Returns every line that was ever written, in order. Free it with `ekiden_drop_LineList`.
 export fn Book.history(self) -> List<Line> { @lines }
+
+// Reconciles the lines that stand. Free the results with `ekiden_drop_Results`.
+export fn Book.results(self) -> Results { Results.of(@race, @lines) }
 
 // Correcting a struck-out line would leave two corrections of it standing.
 fn Book.check_stands(self, line: Int) fails Refusal {

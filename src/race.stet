@@ -39,3 +39,13 @@ pub fn Race.check_checkpoint(self, at: Checkpoint) fails Refusal {
   @check_leg(at.leg)
   if not 1 <= at.meters <= @legs[at.leg].meters { fail :bad_distance }
 }
+
+// Returns the exchange at the end of a leg, or the finish.
+pub fn Race.end_of(self, leg: Int) -> Checkpoint { Checkpoint { leg, meters: @legs[leg].meters } }
+
+// The least that the clock can advance while a team goes between two spots. It's rounded down,
+// since the clock drops fractions of a second.
+pub fn Race.least_seconds(self, from: Checkpoint, to: Checkpoint) -> i128 {
+  meters = @legs[from.leg..to.leg].sum(leg => i128(leg.meters)) + to.meters - from.meters
+  meters * @fastest_pace / 1000
+}

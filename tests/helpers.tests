@@ -1,6 +1,7 @@
 import ../ekiden { Book }
 import ../src/entry { Entry, GroupStart, Passing }
 import ../src/race { Checkpoint, Leg, Meters, Seconds }
+import ../src/results { Results }
 
 // Three legs of 5 km, each of which takes at least 600 seconds.
 pub fn new_book(team_count: i32 = 3) -> Book {
@@ -15,4 +16,14 @@ pub fn arrival(team: Int, leg: Int, clock: Seconds) -> Entry { passing(team, leg
 
 pub fn group_start(leg: Int, clock: Seconds, teams: [Int]) -> Entry {
   :group_start(GroupStart { leg, clock, teams })
+}
+
+pub fn book_of(entries: [Entry], team_count: i32 = 3) -> Book {
+  var book = new_book(team_count)
+  for entry in entries { _ = book.enter(entry) }
+  book
+}
+
+pub fn results_of(entries: [Entry], team_count: i32 = 3) -> Results {
+  book_of(entries, team_count).results()
 }

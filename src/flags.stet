@@ -1,0 +1,65 @@
+// Finds the entries that can't all be true.
+
+import ./marks { Mark }
+import ./race { Checkpoint, Race, Seconds }
+
+pub table Problem | wording: Str {
+  two_times       | "two different times were entered for the same spot"
+  out_of_order    | "the time is earlier than one further back on the course"
+  too_fast        | "nobody could have run that fast"
+  already_arrived | "the runner was sent off after the teammate had arrived"
+}
+
+// Returns a sentence to show to the timekeeper. It needn't be freed.
+export fn Problem.message(self) -> Str { @wording }
+
+// A line that can't be right, or two that can't both be. `team` and `leg` say what `line` is about.
+pub data Flag { problem: Problem, team: Int, leg: Int, line: Int, other_line: Int? }
+
+// A flag, with all that its lines say.
+pub data Clash { problem: Problem, mark: Mark, other: Mark? }
+
+pub fn Clash.flag(self) -> Flag {
+  Flag {
+    problem: @problem,
+    team: @mark.team,
+    leg: @mark.at.leg,
+    line: @mark.line,
+    other_line: @other?.line,
+  }
+}
+
+// Compares each mark with the same team's previous one. `marks` is in `standing_marks` order.
+pub fn clashes_along_course(race: Race, marks: [Mark]) -> List<Clash> {
+  var clashes = List<Clash>()
+  for index, mark in marks {
+    previous: Mark? = if index > 0 and marks[index - 1].team == mark.team {
+      marks[index - 1]
+    } else {
+      none
+    }
+
+    from = previous?.at else Checkpoint { leg: 0, meters: 0 }
+    if step_problem(race, from, previous?.clock else 0, mark) is some(problem) {
+      clashes.push(Clash { problem, mark, other: previous })
+    }
+  }
+
+  clashes
+}
+
+// Says why a team that was at `from` at the time `clock` can't have `next` as its next mark.
+fn step_problem(race: Race, from: Checkpoint, clock: Seconds, next: Mark) -> Problem? {
+  if from == next.at {
+    return if clock == next.clock { none } else { :two_times }
+  }
+
+  // A runner who's sent off owes nothing to the times of the teammate who's still on the road.
+  if next.is_group_start() {
+    had_arrived = from == race.end_of(next.at.leg - 1) and clock < next.clock
+    return if had_arrived { :already_arrived } else { none }
+  }
+
+  if next.clock < clock { return :out_of_order }
+  if Int(next.clock) - clock < race.least_seconds(from, next.at) { :too_fast } else { none }
+}

@@ -1,0 +1,37 @@
+// Turns the book's lines into one form, in which a group start is a time at 0 m for each team in
+// it.
+
+import ./entry { Line }
+import ./race { Checkpoint, Seconds }
+
+// A team's runner was at a spot at a time, according to a line.
+pub data Mark { team: Int, at: Checkpoint, clock: Seconds, line: Int }
+
+// The person who runs one leg for one team.
+pub data Runner { team: Int, leg: Int }
+
+pub fn Mark.runner(self) -> Runner { Runner { team: @team, leg: @at.leg } }
+
+pub fn Mark.is_group_start(self) -> Bool { @at.meters == 0 }
+
+// Returns the marks of the lines that stand, a team at a time, in order along the course.
+pub fn standing_marks(lines: [Line]) -> List<Mark> {
+  var marks = List<Mark>()
+  for number, line in lines {
+    if line.state is not :stands { continue }
+    match line.entry {
+      :passing(passing) => {
+        marks.push(Mark { team: passing.team, at: passing.at, clock: passing.clock, line: number })
+      }
+      :group_start(start) => {
+        at = Checkpoint { leg: start.leg, meters: 0 }
+        for team in start.teams {
+          marks.push(Mark { team, at, clock: start.clock, line: number })
+        }
+      }
+    }
+  }
+
+  marks.sort_by(mark => (mark.team, mark.at.leg, mark.at.meters, mark.clock))
+  marks
+}
