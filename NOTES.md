@@ -27,3 +27,5 @@
   later entry doesn't win.
 - A runner may be in a group start in the very second that the teammate arrives, or not. The entry
   decides.
+- While a flag stands, every time of the runners that its lines are about is unknown. For a group
+  start, that's every runner sent off on that leg at that time.

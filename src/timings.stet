@@ -1,0 +1,84 @@
+// The times that can be relied on, and the leg times that follow from them.
+
+import ./flags { Clash }
+import ./marks { Mark, Runner }
+import ./race { Checkpoint, Race, Seconds }
+
+pub type Timings {
+  pub readonly race: Race,
+  // Each runner's marks are in order along the leg.
+  marks: Map<Runner, List<Mark>>,
+  disputed: Set<Runner>,
+}
+
+// `marks` is in `standing_marks` order.
+pub fn Timings.of(race: Race, marks: [Mark], clashes: [Clash]) -> Timings {
+  Timings {
+    race,
+    marks: marks.group_by(mark => mark.runner()),
+    disputed: disputed_runners(marks, clashes),
+  }
+}
+
+// Nothing says which of two clashing lines is wrong, or whether the runner's other times share the
+// mistake. So all of them are set aside, and a flagged group start is set aside for everyone in it.
+fn disputed_runners(marks: [Mark], clashes: [Clash]) -> Set<Runner> {
+  flagged = clashes.map(clash => clash.mark) + clashes.filter_map(clash => clash.other)
+  flagged_starts =
+    Set.of(flagged.filter(mark => mark.is_group_start()).map(mark => (mark.at, mark.clock)))
+  sent_off = marks.filter(mark => flagged_starts.has((mark.at, mark.clock)))
+  Set.of((flagged + sent_off).map(mark => mark.runner()))
+}
+
+pub fn Timings.is_disputed(self, team: Int, leg: Int) -> Bool {
+  @disputed.has(Runner { team, leg })
+}
+
+// Whether a group start names this runner, even if its time is disputed.
+pub fn Timings.was_sent_off(self, team: Int, leg: Int) -> Bool {
+  @marks.get(Runner { team, leg }) is some(marks) and marks.any(mark => mark.is_group_start())
+}
+
+// Returns the time that was entered for a spot, unless it's disputed.
+pub fn Timings.clock_at(self, team: Int, at: Checkpoint) -> Seconds? {
+  if @is_disputed(team, at.leg) { return none }
+  marks = try @marks.get(Runner { team, leg: at.leg })
+  marks.first_where(mark => mark.at == at)?.clock
+}
+
+// Returns when a runner set off.
+pub fn Timings.start(self, team: Int, leg: Int) -> Seconds? {
+  if leg == 0 { return 0 }
+  if @was_sent_off(team, leg) { return @clock_at(team, Checkpoint { leg, meters: 0 }) }
+  @finish(team, leg - 1)
+}
+
+pub fn Timings.finish(self, team: Int, leg: Int) -> Seconds? { @clock_at(team, @race.end_of(leg)) }
+
+// Returns how long a runner took to reach a checkpoint on their own leg.
+pub fn Timings.time_into_leg(self, team: Int, at: Checkpoint) -> Int? {
+  Int(try @clock_at(team, at)) - (try @start(team, at.leg))
+}
+
+pub fn Timings.leg_time(self, team: Int, leg: Int) -> Int? {
+  @time_into_leg(team, @race.end_of(leg))
+}
+
+// Returns the times of a team's first `count` legs.
+pub fn Timings.leg_times(self, team: Int, count: Int) -> List<Int?> {
+  List.filled_by(count, leg => @leg_time(team, leg))
+}
+
+pub fn total_of(times: [Int?]) -> Int? {
+  claim is_total_of(result, times)
+
+  var total = 0
+  for time in times { total += try time }
+  total
+}
+
+// A total is known just when all of its parts are, and then it's their sum.
+pub spec fn is_total_of(total: Int?, times: [Int?]) -> Bool {
+  if times.has(none) { return total is none }
+  total is some(seconds) and seconds == times.sum(time => time else 0)
+}
