@@ -40,6 +40,10 @@ pub fn Race.check_checkpoint(self, at: Checkpoint) fails Refusal {
   if not 1 <= at.meters <= @legs[at.leg].meters { fail :bad_distance }
 }
 
+pub spec fn Race.has(self, at: Checkpoint) -> Bool {
+  0 <= at.leg < @legs.size and 1 <= at.meters <= @legs[at.leg].meters
+}
+
 // Returns the exchange at the end of a leg, or the finish.
 pub fn Race.end_of(self, leg: Int) -> Checkpoint { Checkpoint { leg, meters: @legs[leg].meters } }
 

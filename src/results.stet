@@ -3,7 +3,8 @@
 import ./entry { Line }
 import ./flags { Flag, clashes_along_course }
 import ./marks { standing_marks }
-import ./race { Race, Seconds }
+import ./race { Checkpoint, Race, Seconds }
+import ./ranking { Ranking, rank, ranks }
 import ./refusal { Refusal }
 import ./timings { Timings, is_total_of, total_of }
 
@@ -64,6 +65,42 @@ export fn Results.legs(self, team: Int) -> List<LegResult> fails Refusal {
   prove rows.map(each => each.seconds) == times
   rows
 }
+
+// Ranks the teams by the sum of their runners' times up to a checkpoint, which at the end of a leg
+// is that leg's `total`. Free the result with `ekiden_drop_Ranking`.
+export fn Results.standings(self, at: Checkpoint) -> Ranking fails Refusal {
+  claim succeeds == @timings.race.has(at)
+  claim if succeeds { ranks(result, @true_times(at)) }
+
+  race = @timings.race
+  race.check_checkpoint(at)
+  earlier = if at.leg == 0 { @no_times() } else { @true_times(race.end_of(at.leg - 1)) }
+  rank(@true_times(at), earlier)
+}
+
+// Ranks the teams by when they passed a checkpoint on the race clock, as a spectator there saw it.
+// Free the result with `ekiden_drop_Ranking`.
+export fn Results.road_order(self, at: Checkpoint) -> Ranking fails Refusal {
+  claim succeeds == @timings.race.has(at)
+  claim if succeeds { ranks(result, @clocks(at)) }
+
+  @timings.race.check_checkpoint(at)
+  rank(@clocks(at), if at.leg == 0 { @no_times() } else { @starts(at.leg) })
+}
+
+fn Results.true_times(self, at: Checkpoint) -> List<Int?> {
+  List.filled_by(@timings.race.team_count, team => @timings.true_time(team, at))
+}
+
+fn Results.clocks(self, at: Checkpoint) -> List<Int?> {
+  List.filled_by(@timings.race.team_count, team => Int(try @timings.clock_at(team, at)))
+}
+
+fn Results.starts(self, leg: Int) -> List<Int?> {
+  List.filled_by(@timings.race.team_count, team => Int(try @timings.start(team, leg)))
+}
+
+fn Results.no_times(self) -> List<Int?> { List.filled(@timings.race.team_count, none) }
 
 spec fn runs_start_to_finish(row: LegResult) -> Bool {
   if row.start is some(start) and row.finish is some(finish) {

@@ -66,7 +66,20 @@ pub fn Timings.leg_time(self, team: Int, leg: Int) -> Int? {
 
 // Returns the times of a team's first `count` legs.
 pub fn Timings.leg_times(self, team: Int, count: Int) -> List<Int?> {
+  require 0 <= count <= @race.legs.size
+  claim never panics
+
   List.filled_by(count, leg => @leg_time(team, leg))
+}
+
+// Returns the running time that a team has taken to reach a checkpoint.
+pub fn Timings.true_time(self, team: Int, at: Checkpoint) -> Int? {
+  require 0 <= at.leg < @race.legs.size
+  claim if at == @race.end_of(at.leg) { is_total_of(result, @leg_times(team, at.leg + 1)) }
+
+  times = @leg_times(team, at.leg) + [@time_into_leg(team, at)]
+  prove if at == @race.end_of(at.leg) { times == @leg_times(team, at.leg + 1) }
+  total_of(times)
 }
 
 pub fn total_of(times: [Int?]) -> Int? {

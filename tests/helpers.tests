@@ -8,6 +8,8 @@ pub fn new_book(team_count: i32 = 3) -> Book {
   Book.new(team_count, List.filled(3, Leg { meters: 5000 }), 120)
 }
 
+pub fn end_of(leg: Int) -> Checkpoint { Checkpoint { leg, meters: 5000 } }
+
 pub fn passing(team: Int, leg: Int, meters: Meters, clock: Seconds) -> Entry {
   :passing(Passing { team, at: Checkpoint { leg, meters }, clock })
 }
