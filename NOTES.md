@@ -29,3 +29,7 @@
   decides.
 - While a flag stands, every time of the runners that its lines are about is unknown. For a group
   start, that's every runner sent off on that leg at that time.
+- An exchange may have several group starts. A team that none of them names is flagged only if it
+  came in after the last. Once one is entered, the planned cutoff there no longer matters.
+- A team that's already flagged on a leg isn't also flagged as late there.
+- A change of cutoff isn't a line, so it isn't in the history.

@@ -1,7 +1,7 @@
 // A correctable time book for an ekiden, for a C program that keeps the stopwatch and the display.
 
 import ./src/entry { Entry, Line, LineState }
-import ./src/race { Leg, Race, SecondsPerKm }
+import ./src/race { Cutoff, Leg, Race, SecondsPerKm }
 import ./src/refusal { Refusal }
 import ./src/results { Results }
 
@@ -52,6 +52,14 @@ export fn Book.withdraw(edit self, line: Int) fails Refusal {
 
   @check_stands(line)
   @lines[line].state = :withdrawn
+}
+
+// Changes the cutoff at the end of a leg, as when the officials extend or waive it.
+export fn Book.set_cutoff(edit self, leg: Int, cutoff: Cutoff) fails Refusal {
+  claim @lines == old @lines
+  claim if fails { self == old self } else { @race.legs[leg].cutoff == cutoff }
+
+  @race.set_cutoff(leg, cutoff)
 }
 
 // Returns every line that was ever written, in order. Free it with `ekiden_drop_LineList`.

@@ -1,13 +1,15 @@
 // Finds the entries that can't all be true.
 
 import ./marks { Mark }
-import ./race { Checkpoint, Race, Seconds }
+import ./race { Checkpoint, Race, Seconds, start_of }
 
-pub table Problem | wording: Str {
-  two_times       | "two different times were entered for the same spot"
-  out_of_order    | "the time is earlier than one further back on the course"
-  too_fast        | "nobody could have run that fast"
-  already_arrived | "the runner was sent off after the teammate had arrived"
+pub table Problem         | wording: Str {
+  two_times               | "two different times were entered for the same spot"
+  out_of_order            | "the time is earlier than one further back on the course"
+  too_fast                | "nobody could have run that fast"
+  already_arrived         | "the runner was sent off after the teammate had arrived"
+  left_out_of_group_start | "the runner came in after a group start that doesn't name the team"
+  no_group_start          | "the runner came in after the cutoff, but no group start was entered"
 }
 
 // Returns a sentence to show to the timekeeper. It needn't be freed.
@@ -39,7 +41,7 @@ pub fn clashes_along_course(race: Race, marks: [Mark]) -> List<Clash> {
       none
     }
 
-    from = previous?.at else Checkpoint { leg: 0, meters: 0 }
+    from = previous?.at else start_of(0)
     if step_problem(race, from, previous?.clock else 0, mark) is some(problem) {
       clashes.push(Clash { problem, mark, other: previous })
     }

@@ -2,7 +2,7 @@
 // it.
 
 import ./entry { Line }
-import ./race { Checkpoint, Seconds }
+import ./race { Checkpoint, Seconds, start_of }
 
 // A team's runner was at a spot at a time, according to a line.
 pub data Mark { team: Int, at: Checkpoint, clock: Seconds, line: Int }
@@ -24,7 +24,7 @@ pub fn standing_marks(lines: [Line]) -> List<Mark> {
         marks.push(Mark { team: passing.team, at: passing.at, clock: passing.clock, line: number })
       }
       :group_start(start) => {
-        at = Checkpoint { leg: start.leg, meters: 0 }
+        at = start_of(start.leg)
         for team in start.teams {
           marks.push(Mark { team, at, clock: start.clock, line: number })
         }

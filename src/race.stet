@@ -7,7 +7,12 @@ pub type Seconds = i32
 pub type Meters = i32
 pub type SecondsPerKm = i32
 
-pub data Leg { meters: Meters }
+// When the next runner is sent off if the sash hasn't come: at a time on the race clock, or that
+// many seconds after the first team reaches the exchange.
+pub type Cutoff = no_cutoff | at(Seconds) | behind_leader(Seconds)
+
+// `cutoff` is for the exchange at the end of the leg, so the last leg has none.
+pub data Leg { meters: Meters, cutoff: Cutoff = :no_cutoff }
 
 // Any spot where a time is taken. Legs count from 0, and `meters` is from the start of the leg. So
 // an exchange, or the finish, is at the full length of the leg that ends there.
@@ -24,8 +29,27 @@ pub fn Race.new(team_count: i32, legs: [Leg], fastest_pace: SecondsPerKm) -> Rac
   if legs.is_empty() { fail :no_legs }
   if legs.any(leg => leg.meters < 1) { fail :bad_distance }
   if fastest_pace < 1 { fail :bad_pace }
+  for index, leg in legs { leg.cutoff.check(index == legs.size - 1) }
   Race { team_count, legs, fastest_pace }
 }
+
+pub fn Race.set_cutoff(edit self, leg: Int, cutoff: Cutoff) fails Refusal {
+  @check_leg(leg)
+  cutoff.check(leg == @legs.size - 1)
+  @legs[leg].cutoff = cutoff
+}
+
+fn Cutoff.check(self, is_last_leg: Bool) fails Refusal {
+  match self {
+    :no_cutoff => {}
+    :at(seconds) | :behind_leader(seconds) => {
+      if is_last_leg { fail :no_exchange_there }
+      if seconds < 0 { fail :negative_time }
+    }
+  }
+}
+
+pub fn Race.teams(self) -> List<Int> { List.filled_by(@team_count, team => team) }
 
 pub fn Race.check_team(self, team: Int) fails Refusal {
   if not 0 <= team < @team_count { fail :no_such_team }
@@ -43,6 +67,8 @@ pub fn Race.check_checkpoint(self, at: Checkpoint) fails Refusal {
 pub spec fn Race.has(self, at: Checkpoint) -> Bool {
   0 <= at.leg < @legs.size and 1 <= at.meters <= @legs[at.leg].meters
 }
+
+pub fn start_of(leg: Int) -> Checkpoint { Checkpoint { leg, meters: 0 } }
 
 // Returns the exchange at the end of a leg, or the finish.
 pub fn Race.end_of(self, leg: Int) -> Checkpoint { Checkpoint { leg, meters: @legs[leg].meters } }

@@ -1,6 +1,7 @@
 // What a book's entries add up to.
 
 import ./entry { Line }
+import ./exchange { late_handovers }
 import ./flags { Flag, clashes_along_course }
 import ./marks { standing_marks }
 import ./race { Checkpoint, Race, Seconds }
@@ -28,8 +29,14 @@ pub data LegResult {
 
 pub fn Results.of(race: Race, lines: [Line]) -> Results {
   marks = standing_marks(lines)
+  var timings = Timings.of(race, marks)
   clashes = clashes_along_course(race, marks)
-  Results { timings: Timings.of(race, marks, clashes), flagged: clashes.map(clash => clash.flag()) }
+  timings.set_aside(clashes)
+
+  // This comes second so that a leader's impossible time doesn't make everyone else late.
+  late = late_handovers(timings)
+  timings.set_aside(late)
+  Results { timings, flagged: (clashes + late).map(clash => clash.flag()) }
 }
 
 // Returns the impossible entries. Free the list with `ekiden_drop_FlagList`.

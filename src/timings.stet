@@ -2,7 +2,7 @@
 
 import ./flags { Clash }
 import ./marks { Mark, Runner }
-import ./race { Checkpoint, Race, Seconds }
+import ./race { Checkpoint, Race, Seconds, start_of }
 
 pub type Timings {
   pub readonly race: Race,
@@ -12,44 +12,47 @@ pub type Timings {
 }
 
 // `marks` is in `standing_marks` order.
-pub fn Timings.of(race: Race, marks: [Mark], clashes: [Clash]) -> Timings {
-  Timings {
-    race,
-    marks: marks.group_by(mark => mark.runner()),
-    disputed: disputed_runners(marks, clashes),
-  }
+pub fn Timings.of(race: Race, marks: [Mark]) -> Timings {
+  Timings { race, marks: marks.group_by(mark => mark.runner()), disputed: Set() }
 }
 
 // Nothing says which of two clashing lines is wrong, or whether the runner's other times share the
 // mistake. So all of them are set aside, and a flagged group start is set aside for everyone in it.
-fn disputed_runners(marks: [Mark], clashes: [Clash]) -> Set<Runner> {
+pub fn Timings.set_aside(edit self, clashes: [Clash]) {
   flagged = clashes.map(clash => clash.mark) + clashes.filter_map(clash => clash.other)
-  flagged_starts =
-    Set.of(flagged.filter(mark => mark.is_group_start()).map(mark => (mark.at, mark.clock)))
-  sent_off = marks.filter(mark => flagged_starts.has((mark.at, mark.clock)))
-  Set.of((flagged + sent_off).map(mark => mark.runner()))
+  @disputed.extend(flagged.map(mark => mark.runner()))
+
+  group_starts = flagged.filter(mark => mark.is_group_start())
+  flagged_starts = Set.of(group_starts.map(mark => (mark.at, mark.clock)))
+  for runner, marks in @marks {
+    if marks.any(mark => flagged_starts.has((mark.at, mark.clock))) { @disputed.add(runner) }
+  }
 }
 
 pub fn Timings.is_disputed(self, team: Int, leg: Int) -> Bool {
   @disputed.has(Runner { team, leg })
 }
 
+// Returns what was entered for a spot, even if it's disputed.
+pub fn Timings.entered(self, team: Int, at: Checkpoint) -> Mark? {
+  marks = try @marks.get(Runner { team, leg: at.leg })
+  marks.last_where(mark => mark.at == at)
+}
+
 // Whether a group start names this runner, even if its time is disputed.
 pub fn Timings.was_sent_off(self, team: Int, leg: Int) -> Bool {
-  @marks.get(Runner { team, leg }) is some(marks) and marks.any(mark => mark.is_group_start())
+  @entered(team, start_of(leg)) is not none
 }
 
 // Returns the time that was entered for a spot, unless it's disputed.
 pub fn Timings.clock_at(self, team: Int, at: Checkpoint) -> Seconds? {
-  if @is_disputed(team, at.leg) { return none }
-  marks = try @marks.get(Runner { team, leg: at.leg })
-  marks.first_where(mark => mark.at == at)?.clock
+  if @is_disputed(team, at.leg) { none } else { @entered(team, at)?.clock }
 }
 
 // Returns when a runner set off.
 pub fn Timings.start(self, team: Int, leg: Int) -> Seconds? {
   if leg == 0 { return 0 }
-  if @was_sent_off(team, leg) { return @clock_at(team, Checkpoint { leg, meters: 0 }) }
+  if @was_sent_off(team, leg) { return @clock_at(team, start_of(leg)) }
   @finish(team, leg - 1)
 }
 

@@ -12,6 +12,17 @@ test "a race needs a team, legs with a length, and a pace" {
   expect Book.new(1, legs, 1).history() == []
 }
 
+test "a cutoff needs an exchange, and can't be negative" {
+  last = Leg { meters: 5000 }
+  expect Book.new(1, [Leg { meters: 5000, cutoff: :at(900) }], 120) fails :no_exchange_there
+  expect Book.new(1, [Leg { meters: 5000, cutoff: :at(-1) }, last], 120) fails :negative_time
+
+  var book = new_book()
+  expect book.set_cutoff(2, :behind_leader(600)) fails :no_exchange_there
+  expect book.set_cutoff(0, :behind_leader(-1)) fails :negative_time
+  expect book.set_cutoff(each(-1, 3), :no_cutoff) fails :no_such_leg
+}
+
 test "entries are numbered in the order that they're written" {
   var book = new_book()
   expect book.enter(arrival(2, 2, 3000)) == 0

@@ -1,0 +1,47 @@
+import ../src/flags { Flag }
+import ./helpers { arrival, book_of, end_of, group_start, results_of }
+
+test "a forgotten group start is flagged, and doesn't put the team ahead" {
+  var book =
+    book_of([arrival(0, 0, 900), arrival(1, 0, 1201), arrival(0, 1, 2100), arrival(1, 1, 2050)])
+  book.set_cutoff(0, each(:at(1100), :behind_leader(200)))
+  expect book.results().flags()
+    == [Flag { problem: :no_group_start, team: 1, leg: 0, line: 1, other_line: none }]
+  expect book.results().standings(end_of(1)).rows.map(row => row.seconds) == [2100, none, none]
+
+  _ = book.enter(group_start(1, 1100, [1]))
+  expect book.results().flags() == []
+  expect book.results().standings(end_of(1)).rows.map(row => row.seconds) == [2100, 2151, none]
+}
+
+test "a handover stands if the cutoff is extended to its second, or waived" {
+  var book = book_of([arrival(0, 0, 900), arrival(1, 0, 1201)])
+  book.set_cutoff(0, :at(1200))
+  expect book.results().flags().size == 1
+  book.set_cutoff(0, each(:at(1201), :behind_leader(301), :no_cutoff))
+  expect book.results().flags() == []
+}
+
+test "a team that a group start should have named is flagged" {
+  results = results_of([group_start(1, 1100, [2]), arrival(0, 0, 1100), arrival(1, 0, 1101)])
+  expect results.flags()
+    == [Flag { problem: :left_out_of_group_start, team: 1, leg: 0, line: 2, other_line: 0 }]
+  expect results.legs(each(1, 2))[1].start is none
+}
+
+test "a group start that's held back overrides the cutoff" {
+  var book = book_of([arrival(0, 0, 1150), group_start(1, 1200, [1])])
+  book.set_cutoff(0, :at(1100))
+  expect book.results().flags() == []
+}
+
+test "a team may hand over between two waves" {
+  entries = [group_start(1, 1000, [0]), arrival(1, 0, 1100), group_start(1, 1200, [2])]
+  expect results_of(entries).flags() == []
+}
+
+test "a leader's impossible time makes nobody late" {
+  var book = book_of([arrival(0, 0, 90), arrival(1, 0, 900)])
+  book.set_cutoff(0, :behind_leader(200))
+  expect book.results().flags().map(flag => flag.problem) == [:too_fast]
+}
