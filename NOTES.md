@@ -9,7 +9,9 @@
 - **How are ties settled?** They aren't. Equal times share a place (1, 2, 2, 4), since breaking a tie
   by the order on the road would go against "whatever the order on the road".
 - **What is the cutoff?** Races use both a fixed time and a gap behind the first team to reach the
-  exchange, so each leg may have either.
+  exchange, so each leg may have either. A gap gives no pace until the leader is in, since we don't
+  guess when that will be. If the leader is in but the book has no sign of it, the cutoff comes out
+  too late.
 
 ## Rules that must always hold
 1. A team's total is exactly the sum of its runners' leg times, in whole seconds, including after a
@@ -33,3 +35,6 @@
   came in after the last. Once one is entered, the planned cutoff there no longer matters.
 - A team that's already flagged on a leg isn't also flagged as late there.
 - A change of cutoff isn't a line, so it isn't in the history.
+- A pace is still given to a team that lost its own sash at an earlier group start.
+- A pace is unknown after a group start that doesn't name the team, and for a cutoff behind the
+  leader while any team is known to be in but its time is missing or disputed.

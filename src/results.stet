@@ -4,6 +4,7 @@ import ./entry { Line }
 import ./exchange { late_handovers }
 import ./flags { Flag, clashes_along_course }
 import ./marks { standing_marks }
+import ./pace { Pace, pace_of }
 import ./race { Checkpoint, Race, Seconds }
 import ./ranking { Ranking, rank, ranks }
 import ./refusal { Refusal }
@@ -93,6 +94,13 @@ export fn Results.road_order(self, at: Checkpoint) -> Ranking fails Refusal {
 
   @timings.race.check_checkpoint(at)
   rank(@clocks(at), if at.leg == 0 { @no_times() } else { @starts(at.leg) })
+}
+
+// Says how fast a team's runner has to go to hand over before the cutoff at the end of `leg`.
+export fn Results.pace(self, team: Int, leg: Int) -> Pace fails Refusal {
+  @timings.race.check_team(team)
+  @timings.race.check_leg(leg)
+  pace_of(@timings, team, leg)
 }
 
 fn Results.true_times(self, at: Checkpoint) -> List<Int?> {

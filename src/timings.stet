@@ -2,7 +2,7 @@
 
 import ./flags { Clash }
 import ./marks { Mark, Runner }
-import ./race { Checkpoint, Race, Seconds, start_of }
+import ./race { Checkpoint, Meters, Race, Seconds, start_of }
 
 pub type Timings {
   pub readonly race: Race,
@@ -57,6 +57,21 @@ pub fn Timings.start(self, team: Int, leg: Int) -> Seconds? {
 }
 
 pub fn Timings.finish(self, team: Int, leg: Int) -> Seconds? { @clock_at(team, @race.end_of(leg)) }
+
+// Returns how far into the leg a runner is known to have got, and when.
+pub fn Timings.last_seen(self, team: Int, leg: Int) -> (Meters, Seconds)? {
+  if @is_disputed(team, leg) { return none }
+  if @marks.get(Runner { team, leg })?.last() is some(mark) { return (mark.at.meters, mark.clock) }
+  (0, try @start(team, leg))
+}
+
+pub fn Timings.has_entries_after(self, team: Int, leg: Int) -> Bool {
+  for later in leg + 1..@race.legs.size {
+    if @marks.has(Runner { team, leg: later }) { return true }
+  }
+
+  false
+}
 
 // Returns how long a runner took to reach a checkpoint on their own leg.
 pub fn Timings.time_into_leg(self, team: Int, at: Checkpoint) -> Int? {

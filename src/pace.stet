@@ -1,0 +1,79 @@
+// The pace that gets a runner to the exchange before the cutoff.
+
+import ./exchange { cutoff_clock, last_group_start }
+import ./race { Meters, Seconds, SecondsPerKm }
+import ./timings { Timings }
+
+// What's left to do, from the last spot where the runner was timed.
+pub data Target {
+  // On the race clock.
+  cutoff: Int,
+  meters_left: Meters,
+  // Up to the last second before the cutoff. It's negative if the cutoff had already come.
+  seconds_left: Int,
+  // The slowest whole-second pace that's enough, or 0 if none is.
+  seconds_per_km: Int,
+}
+
+// `unknown` means that a time which the answer depends on is missing or disputed. `out_of_reach`
+// means that it would take more than the race's fastest pace. After `handed_over` or `sent_off`,
+// the next runner has already left.
+pub type Pace = unknown | no_cutoff | needed(Target) | out_of_reach(Target) | handed_over | sent_off
+
+pub fn pace_of(timings: Timings, team: Int, leg: Int) -> Pace {
+  race = timings.race
+  if leg == race.legs.size - 1 { return :no_cutoff }
+  if timings.was_sent_off(team, leg + 1) {
+    return if timings.is_disputed(team, leg + 1) { :unknown } else { :sent_off }
+  }
+
+  if timings.finish(team, leg) is not none { return :handed_over }
+  if race.legs[leg].cutoff is :no_cutoff { return :no_cutoff }
+
+  // A team that a group start doesn't name has presumably come in, though its time hasn't.
+  if is_in_untimed(timings, team, leg) or last_group_start(timings, leg) is not none {
+    return :unknown
+  }
+
+  // A team that's in but untimed may be the leader, and then the real cutoff is sooner.
+  if race.legs[leg].cutoff is :behind_leader(_)
+      and race.teams().any(other => is_in_untimed(timings, other, leg)) {
+    return :unknown
+  }
+
+  cutoff = cutoff_clock(timings, leg) else return :unknown
+  (meters, clock) = timings.last_seen(team, leg) else return :unknown
+  pace_to_beat(cutoff, clock, race.legs[leg].meters - meters, race.fastest_pace)
+}
+
+// Whether the entries show that a team has reached the exchange, but not when.
+fn is_in_untimed(timings: Timings, team: Int, leg: Int) -> Bool {
+  if timings.finish(team, leg) is not none { return false }
+  timings.entered(team, timings.race.end_of(leg)) is not none
+    or timings.has_entries_after(team, leg)
+}
+
+fn pace_to_beat(cutoff: Int, clock: Seconds, meters_left: Meters, fastest: SecondsPerKm) -> Pace {
+  require meters_left > 0 and fastest > 0
+
+  // The pace is enough, and one that's a second slower per km isn't.
+  claim if result is :needed(target) {
+    target.seconds_per_km >= fastest
+      and is_in_time(clock, meters_left, target.seconds_per_km, cutoff)
+      and not is_in_time(clock, meters_left, target.seconds_per_km + 1, cutoff)
+  }
+
+  // Nobody is told to give up who could still make it.
+  claim (result is :needed(_)) == is_in_time(clock, meters_left, fastest, cutoff)
+
+  seconds_left = cutoff - 1 - clock
+  seconds_per_km = max(seconds_left, 0) * 1000 / meters_left
+  target = Target { cutoff, meters_left, seconds_left, seconds_per_km }
+  if seconds_per_km >= fastest { :needed(target) } else { :out_of_reach(target) }
+}
+
+// The runner arrives with a whole second to spare, which covers the fraction that the clock dropped
+// at the last checkpoint. This counts in milliseconds.
+spec fn is_in_time(clock: Int, meters: Int, seconds_per_km: Int, cutoff: Int) -> Bool {
+  (clock + 1) * 1000 + meters * seconds_per_km <= cutoff * 1000
+}

@@ -1,0 +1,75 @@
+import ../src/entry { Entry }
+import ../src/pace { Pace, Target }
+import ../src/race { Cutoff }
+import ./helpers { arrival, book_of, group_start, passing, results_of }
+
+// Returns the pace for team 0, with a cutoff at the end of `leg`.
+fn pace(entries: [Entry], cutoff: Cutoff, leg: Int = 0) -> Pace {
+  var book = book_of(entries)
+  book.set_cutoff(leg, cutoff)
+  book.results().pace(0, leg)
+}
+
+test "the pace is from the furthest checkpoint, and is rounded to the faster side" {
+  entries = [passing(0, 0, 2000, 400), passing(0, 0, 1000, 190)]
+  expect pace(entries, :at(1000))
+    == :needed(Target { cutoff: 1000, meters_left: 3000, seconds_left: 599, seconds_per_km: 199 })
+  expect pace(entries, :at(1001)) is :needed(Target { seconds_per_km: 200, .. })
+}
+
+test "before any checkpoint, the pace is from the runner's own start" {
+  expect pace([], :at(1001)) is :needed(Target { meters_left: 5000, seconds_per_km: 200, .. })
+  expect pace([arrival(0, 0, 900)], :at(2001), 1) is :needed(Target { seconds_per_km: 220, .. })
+  sent_off = [group_start(1, 800, [0]), arrival(0, 0, 900)]
+  expect pace(sent_off, :at(2001), 1) is :needed(Target { seconds_per_km: 240, .. })
+  expect pace([], :at(2001), 1) == :unknown
+}
+
+test "a cutoff behind the leader is known once the leader is in" {
+  ours = [passing(0, 0, 4000, 900)]
+  expect pace(ours, :behind_leader(300)) == :unknown
+  expect pace(ours + [arrival(1, 0, 850), arrival(2, 0, 801)], :behind_leader(300))
+    == :needed(Target { cutoff: 1101, meters_left: 1000, seconds_left: 200, seconds_per_km: 200 })
+}
+
+test "the runner-up isn't taken for a leader whose time is missing or disputed" {
+  entries = [
+    passing(0, 0, 4000, 900),
+    arrival(1, 0, 850),
+    each(arrival(2, 0, 80), passing(2, 1, 1000, 960)),
+  ]
+  expect pace(entries, :behind_leader(300)) == :unknown
+  expect pace(entries, :at(1101)) is :needed(_)
+}
+
+test "a cutoff that takes more than the fastest pace is out of reach" {
+  entries = [passing(0, 0, 4000, 900)]
+  expect pace(entries, :at(1021)) is :needed(Target { seconds_per_km: 120, .. })
+  expect pace(entries, :at(1020)) is :out_of_reach(Target { seconds_per_km: 119, .. })
+  expect pace(entries, :at(800)) == :out_of_reach(Target {
+    cutoff: 800,
+    meters_left: 1000,
+    seconds_left: -101,
+    seconds_per_km: 0,
+  })
+}
+
+test "there's no pace once the next runner has left" {
+  expect pace([arrival(0, 0, 999)], :at(1000)) == :handed_over
+  expect pace([group_start(1, 1000, [0])], :at(1000)) == :sent_off
+  expect pace([group_start(1, 1000, [0]), arrival(0, 0, 1010)], :at(1000)) == :sent_off
+}
+
+test "there's no pace from times that are missing or disputed" {
+  expect pace([passing(0, 0, 4000, 90)], :at(1000)) == :unknown
+  expect pace([passing(0, 1, 1000, 1100)], :at(1000)) == :unknown
+  expect pace([arrival(0, 0, 1001)], :at(1000)) == :unknown
+  expect pace([group_start(1, 1000, [1])], :at(1000)) == :unknown
+  expect pace([group_start(1, 1000, [0]), arrival(0, 0, 900)], :at(1000)) == :unknown
+}
+
+test "a leg without a cutoff needs no pace" {
+  expect results_of([]).pace(0, each(0, 2)) == :no_cutoff
+  expect results_of([]).pace(3, 0) fails :no_such_team
+  expect results_of([]).pace(0, 3) fails :no_such_leg
+}
