@@ -66,7 +66,11 @@ export fn Book.set_cutoff(edit self, leg: Int, cutoff: Cutoff) fails Refusal {
 export fn Book.history(self) -> List<Line> { @lines }
 
 // Reconciles the lines that stand. Free the results with `ekiden_drop_Results`.
-export fn Book.results(self) -> Results { Results.of(@race, @lines) }
+export fn Book.results(self) -> Results {
+  claim result.timings.is_from(@lines)
+
+  Results.of(@race, @lines)
+}
 
 // Correcting a struck-out line would leave two corrections of it standing.
 fn Book.check_stands(self, line: Int) fails Refusal {

@@ -14,8 +14,20 @@ pub fn Mark.runner(self) -> Runner { Runner { team: @team, leg: @at.leg } }
 
 pub fn Mark.is_group_start(self) -> Bool { @at.meters == 0 }
 
+// The mark's line stands, and says just what the mark does.
+pub spec fn Mark.is_from(self, lines: [Line]) -> Bool {
+  line = lines.get(@line) else return false
+  line.state is :stands and match line.entry {
+    :passing(passing) => passing.team == @team and passing.at == @at and passing.clock == @clock
+    :group_start(start) =>
+      start.teams.has(@team) and start.leg == @at.leg and @at.meters == 0 and start.clock == @clock
+  }
+}
+
 // Returns the marks of the lines that stand, a team at a time, in order along the course.
 pub fn standing_marks(lines: [Line]) -> List<Mark> {
+  claim every mark in result { mark.is_from(lines) }
+
   var marks = List<Mark>()
   for number, line in lines {
     if line.state is not :stands { continue }

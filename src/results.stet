@@ -11,7 +11,7 @@ import ./refusal { Refusal }
 import ./timings { Timings, is_total_of, total_of }
 
 // The results as of one moment. Later entries don't change them, so ask the book again.
-pub type Results { timings: Timings, flagged: List<Flag> }
+pub type Results { pub readonly timings: Timings, flagged: List<Flag> }
 
 // One runner's leg. A value that's none is unknown.
 pub data LegResult {
@@ -29,6 +29,8 @@ pub data LegResult {
 }
 
 pub fn Results.of(race: Race, lines: [Line]) -> Results {
+  claim result.timings.is_from(lines)
+
   marks = standing_marks(lines)
   var timings = Timings.of(race, marks)
   clashes = clashes_along_course(race, marks)

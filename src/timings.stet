@@ -1,5 +1,6 @@
 // The times that can be relied on, and the leg times that follow from them.
 
+import ./entry { Line }
 import ./flags { Clash }
 import ./marks { Mark, Runner }
 import ./race { Checkpoint, Meters, Race, Seconds, start_of }
@@ -13,6 +14,11 @@ pub type Timings {
 
 // `marks` is in `standing_marks` order.
 pub fn Timings.of(race: Race, marks: [Mark]) -> Timings {
+  claim result.race == race
+  claim every runner, group in result.marks {
+    every mark in group { marks.has(mark) and mark.runner() == runner }
+  }
+
   Timings { race, marks: marks.group_by(mark => mark.runner()), disputed: Set() }
 }
 
@@ -47,6 +53,19 @@ pub fn Timings.was_sent_off(self, team: Int, leg: Int) -> Bool {
 // Returns the time that was entered for a spot, unless it's disputed.
 pub fn Timings.clock_at(self, team: Int, at: Checkpoint) -> Seconds? {
   if @is_disputed(team, at.leg) { none } else { @entered(team, at)?.clock }
+}
+
+// Every time that's known was entered for that team and spot, on a line that stands.
+pub spec fn Timings.is_from(self, lines: [Line]) -> Bool {
+  every team: Int, at: Checkpoint {
+    if @clock_at(team, at) is some(clock) {
+      @entered(team, at) is some(mark)
+        and mark.is_from(lines)
+        and mark.team == team
+        and mark.at == at
+        and mark.clock == clock
+    }
+  }
 }
 
 // Returns when a runner set off.
