@@ -1,5 +1,8 @@
 // A correctable time book for an ekiden, for a C program that keeps the stopwatch and the display.
 
+// A panic would abort the C program in the middle of a race.
+must not panic
+
 import ./src/entry { Entry, Line, LineState }
 import ./src/race { Cutoff, Leg, Race, SecondsPerKm }
 import ./src/refusal { Refusal }
@@ -10,6 +13,7 @@ export const usual_fastest_pace: SecondsPerKm = 120
 
 // The record of one race. As on paper, a wrong line is struck out and never erased.
 pub type Book { race: Race, lines: List<Line> = [] }
+  claim every line in @lines { line.entry.fits(@race) }
 
 // Opens an empty book. Times that mean running faster than `fastest_pace` are impossible.
 export fn Book.new(team_count: i32, legs: [Leg], fastest_pace: SecondsPerKm) -> Book fails Refusal {
@@ -19,6 +23,7 @@ export fn Book.new(team_count: i32, legs: [Leg], fastest_pace: SecondsPerKm) -> 
 // Writes an entry on a new line, and returns the line's number, from 0. Entries may come in any
 // order.
 export fn Book.enter(edit self, entry: Entry) -> Int fails Refusal {
+  claim succeeds == entry.fits(@race)
   claim if fails { self == old self }
   claim if succeeds {
     result == old @lines.size and @lines == old @lines + [Line { entry, state: :stands }]
@@ -31,6 +36,7 @@ export fn Book.enter(edit self, entry: Entry) -> Int fails Refusal {
 
 // Strikes out a line, writes `entry` on a new one, and returns the new line's number.
 export fn Book.correct(edit self, line: Int, entry: Entry) -> Int fails Refusal {
+  claim succeeds == (old (@lines.get(line)?.state == :stands) and entry.fits(@race))
   claim if fails { self == old self }
   claim if succeeds {
     result == old @lines.size

@@ -18,6 +18,8 @@ pub data Line { entry: Entry, state: LineState }
 
 // Refuses an entry that makes no sense in this race, whatever else is in the book.
 pub fn Entry.check(self, race: Race) fails Refusal {
+  claim succeeds == @fits(race)
+
   match self {
     :passing(passing) => {
       race.check_team(passing.team)
@@ -31,5 +33,16 @@ pub fn Entry.check(self, race: Race) fails Refusal {
       for team in start.teams { race.check_team(team) }
       if start.clock < 0 { fail :negative_time }
     }
+  }
+}
+
+pub spec fn Entry.fits(self, race: Race) -> Bool {
+  match self {
+    :passing(passing) =>
+      0 <= passing.team < race.team_count and race.has(passing.at) and passing.clock >= 0
+    :group_start(start) => 1 <= start.leg < race.legs.size
+      and start.clock >= 0
+      and start.teams.size > 0
+      and start.teams.all(team => 0 <= team < race.team_count)
   }
 }

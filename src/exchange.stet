@@ -7,6 +7,8 @@ import ./timings { Timings }
 
 // Returns the cutoff on the race clock, going by the arrivals that are known.
 pub fn cutoff_clock(timings: Timings, leg: Int) -> Int? {
+  require 0 <= leg < timings.race.legs.size
+
   match timings.race.legs[leg].cutoff {
     :no_cutoff => none
     :at(clock) => Int(clock)
@@ -19,6 +21,8 @@ pub fn cutoff_clock(timings: Timings, leg: Int) -> Int? {
 
 // Returns the last group start from the exchange, which may send runners off in several waves.
 pub fn last_group_start(timings: Timings, leg: Int) -> Mark? {
+  require 0 <= leg < timings.race.legs.size
+
   starts = timings.race.teams().filter_map(team => timings.entered(team, start_of(leg + 1)))
   starts.max_by(start => start.clock)
 }

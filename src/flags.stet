@@ -1,6 +1,6 @@
 // Finds the entries that can't all be true.
 
-import ./marks { Mark }
+import ./marks { Mark, is_in_order }
 import ./race { Checkpoint, Race, Seconds, start_of }
 
 pub table Problem         | wording: Str {
@@ -33,6 +33,8 @@ pub fn Clash.flag(self) -> Flag {
 
 // Compares each mark with the same team's previous one. `marks` is in `standing_marks` order.
 pub fn clashes_along_course(race: Race, marks: [Mark]) -> List<Clash> {
+  proved require is_in_order(marks) and every mark in marks { race.covers(mark.at) }
+
   var clashes = List<Clash>()
   for index, mark in marks {
     previous: Mark? = if index > 0 and marks[index - 1].team == mark.team {
@@ -52,13 +54,16 @@ pub fn clashes_along_course(race: Race, marks: [Mark]) -> List<Clash> {
 
 // Says why a team that was at `from` at the time `clock` can't have `next` as its next mark.
 fn step_problem(race: Race, from: Checkpoint, clock: Seconds, next: Mark) -> Problem? {
+  proved require race.covers(from) and race.covers(next.at) and from.leg <= next.at.leg
+
   if from == next.at {
     return if clock == next.clock { none } else { :two_times }
   }
 
   // A runner who's sent off owes nothing to the times of the teammate who's still on the road.
   if next.is_group_start() {
-    had_arrived = from == race.end_of(next.at.leg - 1) and clock < next.clock
+    had_arrived =
+      from.leg == next.at.leg - 1 and from == race.end_of(from.leg) and clock < next.clock
     return if had_arrived { :already_arrived } else { none }
   }
 

@@ -14,6 +14,13 @@ pub fn Mark.runner(self) -> Runner { Runner { team: @team, leg: @at.leg } }
 
 pub fn Mark.is_group_start(self) -> Bool { @at.meters == 0 }
 
+// Each team's marks go leg by leg.
+pub spec fn is_in_order(marks: [Mark]) -> Bool {
+  every at in 1..marks.size {
+    marks[at - 1].team != marks[at].team or marks[at - 1].at.leg <= marks[at].at.leg
+  }
+}
+
 // The mark's line stands, and says just what the mark does.
 pub spec fn Mark.is_from(self, lines: [Line]) -> Bool {
   line = lines.get(@line) else return false
@@ -27,6 +34,7 @@ pub spec fn Mark.is_from(self, lines: [Line]) -> Bool {
 // Returns the marks of the lines that stand, a team at a time, in order along the course.
 pub fn standing_marks(lines: [Line]) -> List<Mark> {
   claim every mark in result { mark.is_from(lines) }
+  claim is_in_order(result)
 
   var marks = List<Mark>()
   for number, line in lines {

@@ -21,6 +21,8 @@ pub data Target {
 pub type Pace = unknown | no_cutoff | needed(Target) | out_of_reach(Target) | handed_over | sent_off
 
 pub fn pace_of(timings: Timings, team: Int, leg: Int) -> Pace {
+  require 0 <= leg < timings.race.legs.size
+
   race = timings.race
   if leg == race.legs.size - 1 { return :no_cutoff }
   if timings.was_sent_off(team, leg + 1) {
@@ -48,13 +50,15 @@ pub fn pace_of(timings: Timings, team: Int, leg: Int) -> Pace {
 
 // Whether the entries show that a team has reached the exchange, but not when.
 fn is_in_untimed(timings: Timings, team: Int, leg: Int) -> Bool {
+  require 0 <= leg < timings.race.legs.size
+
   if timings.finish(team, leg) is not none { return false }
   timings.entered(team, timings.race.end_of(leg)) is not none
     or timings.has_entries_after(team, leg)
 }
 
 fn pace_to_beat(cutoff: Int, clock: Seconds, meters_left: Meters, fastest: SecondsPerKm) -> Pace {
-  require meters_left > 0 and fastest > 0
+  require meters_left > 0 and fastest > 0 and -(1 << 32) <= cutoff <= 1 << 32
 
   // The pace is enough, and one that's a second slower per km isn't.
   claim if result is :needed(target) {

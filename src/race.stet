@@ -18,15 +18,21 @@ pub data Leg { meters: Meters, cutoff: Cutoff = :no_cutoff }
 // an exchange, or the finish, is at the full length of the leg that ends there.
 pub data Checkpoint { leg: Int, meters: Meters }
 
+// With this many legs, the longest possible leg times still add up without overflow.
+pub const max_legs = 1 << 30
+
 pub type Race {
   pub readonly team_count: i32,
   pub readonly legs: List<Leg>,
   pub readonly fastest_pace: SecondsPerKm,
 }
+  claim @team_count >= 1 and 1 <= @legs.size <= max_legs and @fastest_pace >= 1
+  claim every leg in @legs { leg.meters >= 1 }
 
 pub fn Race.new(team_count: i32, legs: [Leg], fastest_pace: SecondsPerKm) -> Race fails Refusal {
   if team_count < 1 { fail :no_teams }
   if legs.is_empty() { fail :no_legs }
+  if legs.size > max_legs { fail :too_many_legs }
   if legs.any(leg => leg.meters < 1) { fail :bad_distance }
   if fastest_pace < 1 { fail :bad_pace }
   for index, leg in legs { leg.cutoff.check(index == legs.size - 1) }
@@ -68,14 +74,25 @@ pub spec fn Race.has(self, at: Checkpoint) -> Bool {
   0 <= at.leg < @legs.size and 1 <= at.meters <= @legs[at.leg].meters
 }
 
+// Like `has`, but the start of a leg counts too.
+pub spec fn Race.covers(self, at: Checkpoint) -> Bool {
+  0 <= at.leg < @legs.size and 0 <= at.meters <= @legs[at.leg].meters
+}
+
 pub fn start_of(leg: Int) -> Checkpoint { Checkpoint { leg, meters: 0 } }
 
 // Returns the exchange at the end of a leg, or the finish.
-pub fn Race.end_of(self, leg: Int) -> Checkpoint { Checkpoint { leg, meters: @legs[leg].meters } }
+pub fn Race.end_of(self, leg: Int) -> Checkpoint {
+  require 0 <= leg < @legs.size
+
+  Checkpoint { leg, meters: @legs[leg].meters }
+}
 
 // The least that the clock can advance while a team goes between two spots. It's rounded down,
 // since the clock drops fractions of a second.
 pub fn Race.least_seconds(self, from: Checkpoint, to: Checkpoint) -> i128 {
+  require 0 <= from.leg <= to.leg < @legs.size
+
   meters = @legs[from.leg..to.leg].sum(leg => i128(leg.meters)) + to.meters - from.meters
   meters * @fastest_pace / 1000
 }

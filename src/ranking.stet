@@ -69,6 +69,8 @@ fn places_gained(times: [Int?], earlier: [Int?]) -> List<Int?> {
 }
 
 fn only_if_known(times: [Int?], others: [Int?]) -> List<Int?> {
+  require others.size == times.size
+
   List.filled_by(times.size, team => if others[team] is none { none } else { times[team] })
 }
 

@@ -2,6 +2,7 @@
 pub table Refusal    | wording: Str {
   no_teams           | "at least one team is needed"
   no_legs            | "at least one leg is needed"
+  too_many_legs      | "there are too many legs to add up"
   bad_pace           | "the fastest pace must be at least 1 second per km"
   bad_distance       | "the distance is out of range"
   negative_time      | "a time can't be negative"

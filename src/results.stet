@@ -29,6 +29,7 @@ pub data LegResult {
 }
 
 pub fn Results.of(race: Race, lines: [Line]) -> Results {
+  proved require every line in lines { line.entry.fits(race) }
   claim result.timings.is_from(lines)
 
   marks = standing_marks(lines)
@@ -106,6 +107,8 @@ export fn Results.pace(self, team: Int, leg: Int) -> Pace fails Refusal {
 }
 
 fn Results.true_times(self, at: Checkpoint) -> List<Int?> {
+  require 0 <= at.leg < @timings.race.legs.size
+
   List.filled_by(@timings.race.team_count, team => @timings.true_time(team, at))
 }
 
@@ -114,6 +117,8 @@ fn Results.clocks(self, at: Checkpoint) -> List<Int?> {
 }
 
 fn Results.starts(self, leg: Int) -> List<Int?> {
+  require 0 <= leg < @timings.race.legs.size
+
   List.filled_by(@timings.race.team_count, team => Int(try @timings.start(team, leg)))
 }
 

@@ -3,7 +3,7 @@
 import ./entry { Line }
 import ./flags { Clash }
 import ./marks { Mark, Runner }
-import ./race { Checkpoint, Meters, Race, Seconds, start_of }
+import ./race { Checkpoint, Meters, Race, Seconds, max_legs, start_of }
 
 pub type Timings {
   pub readonly race: Race,
@@ -11,9 +11,13 @@ pub type Timings {
   marks: Map<Runner, List<Mark>>,
   disputed: Set<Runner>,
 }
+  claim every runner, group in @marks {
+    every mark in group { mark.runner() == runner and @race.covers(mark.at) }
+  }
 
 // `marks` is in `standing_marks` order.
 pub fn Timings.of(race: Race, marks: [Mark]) -> Timings {
+  proved require every mark in marks { race.covers(mark.at) }
   claim result.race == race
   claim every runner, group in result.marks {
     every mark in group { marks.has(mark) and mark.runner() == runner }
@@ -70,21 +74,34 @@ pub spec fn Timings.is_from(self, lines: [Line]) -> Bool {
 
 // Returns when a runner set off.
 pub fn Timings.start(self, team: Int, leg: Int) -> Seconds? {
+  require 0 <= leg < @race.legs.size
+
   if leg == 0 { return 0 }
   if @was_sent_off(team, leg) { return @clock_at(team, start_of(leg)) }
   @finish(team, leg - 1)
 }
 
-pub fn Timings.finish(self, team: Int, leg: Int) -> Seconds? { @clock_at(team, @race.end_of(leg)) }
+pub fn Timings.finish(self, team: Int, leg: Int) -> Seconds? {
+  require 0 <= leg < @race.legs.size
+
+  @clock_at(team, @race.end_of(leg))
+}
 
 // Returns how far into the leg a runner is known to have got, and when.
 pub fn Timings.last_seen(self, team: Int, leg: Int) -> (Meters, Seconds)? {
+  require 0 <= leg < @race.legs.size
+  claim if result is some((meters, _)) and @finish(team, leg) is none {
+    0 <= meters < @race.legs[leg].meters
+  }
+
   if @is_disputed(team, leg) { return none }
   if @marks.get(Runner { team, leg })?.last() is some(mark) { return (mark.at.meters, mark.clock) }
   (0, try @start(team, leg))
 }
 
 pub fn Timings.has_entries_after(self, team: Int, leg: Int) -> Bool {
+  require 0 <= leg < @race.legs.size
+
   for later in leg + 1..@race.legs.size {
     if @marks.has(Runner { team, leg: later }) { return true }
   }
@@ -94,17 +111,20 @@ pub fn Timings.has_entries_after(self, team: Int, leg: Int) -> Bool {
 
 // Returns how long a runner took to reach a checkpoint on their own leg.
 pub fn Timings.time_into_leg(self, team: Int, at: Checkpoint) -> Int? {
+  require 0 <= at.leg < @race.legs.size
+
   Int(try @clock_at(team, at)) - (try @start(team, at.leg))
 }
 
 pub fn Timings.leg_time(self, team: Int, leg: Int) -> Int? {
+  require 0 <= leg < @race.legs.size
+
   @time_into_leg(team, @race.end_of(leg))
 }
 
 // Returns the times of a team's first `count` legs.
 pub fn Timings.leg_times(self, team: Int, count: Int) -> List<Int?> {
   require 0 <= count <= @race.legs.size
-  claim never panics
 
   List.filled_by(count, leg => @leg_time(team, leg))
 }
@@ -120,10 +140,17 @@ pub fn Timings.true_time(self, team: Int, at: Checkpoint) -> Int? {
 }
 
 pub fn total_of(times: [Int?]) -> Int? {
+  proved require times.size <= max_legs
+    and every time in times { -(1 << 32) <= (time else 0) <= 1 << 32 }
   claim is_total_of(result, times)
 
   var total = 0
-  for time in times { total += try time }
+  for at, time in times {
+    invariant -at * (1 << 32) <= total <= at * (1 << 32)
+
+    total += try time
+  }
+
   total
 }
 
