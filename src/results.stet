@@ -62,6 +62,22 @@ export fn Results.legs(self, team: Int) -> List<LegResult> fails Refusal {
     }
   }
 
+  // A runner starts at the gun, at a group start or when the teammate finishes.
+  claim if succeeds {
+    every leg, row in result {
+      row.finish
+          == @timings.clock_at(team, Checkpoint { leg, meters: @timings.race.legs[leg].meters })
+        and row.start
+          == if leg == 0 {
+            0
+          } else if row.was_sent_off {
+            @timings.clock_at(team, Checkpoint { leg, meters: 0 })
+          } else {
+            result[leg - 1].finish
+          }
+    }
+  }
+
   @timings.race.check_team(team)
   times = @timings.leg_times(team, @timings.race.legs.size)
   rows = List.filled_by(times.size, leg => LegResult {
