@@ -1,0 +1,150 @@
+// Calls every export from C, and frees all that it's given, so that a leak checker can watch.
+#undef NDEBUG
+#include <assert.h>
+#include <stdio.h>
+#include "ekiden.h"
+
+#define HAS(optional, expected) ((optional).is_some && (optional).value == (expected))
+
+static ekiden_Book open_book(int32_t teams, const ekiden_Leg *legs, size_t leg_count) {
+  ekiden_BookOrRefusal made =
+      ekiden_Book_new(teams, (ekiden_LegSlice){legs, leg_count}, ekiden_usual_fastest_pace);
+  assert(made.kind == ekiden_BookOrRefusal_ok);
+  return made.ok;
+}
+
+static ekiden_Entry passing(int64_t team, int64_t leg, int32_t meters, int32_t clock) {
+  return (ekiden_Entry){.kind = ekiden_Entry_passing,
+                        .passing = {.team = team, .at = {.leg = leg, .meters = meters}, .clock = clock}};
+}
+
+static ekiden_Entry group_start(int64_t leg, int32_t clock, int64_t *teams, size_t count) {
+  return (ekiden_Entry){.kind = ekiden_Entry_group_start,
+                        .group_start = {.leg = leg, .clock = clock, .teams = {teams, count, 0}}};
+}
+
+static int64_t enter(ekiden_Book *book, ekiden_Entry entry) {
+  ekiden_IntOrRefusal line = ekiden_Book_enter(book, &entry);
+  assert(line.kind == ekiden_IntOrRefusal_ok);
+  return line.ok;
+}
+
+static void test_group_start_and_correction(void) {
+  ekiden_Leg legs[] = {{.meters = 5000}, {.meters = 5000}};
+  ekiden_Book book = open_book(2, legs, 2);
+  int64_t sent_off[] = {1};
+  enter(&book, passing(0, 0, 5000, 900));
+  enter(&book, group_start(1, 1000, sent_off, 1));
+  sent_off[0] = 0;  // The book has its own copy.
+  enter(&book, passing(1, 0, 5000, 1300));
+  enter(&book, passing(1, 1, 5000, 1900));
+  int64_t typo = enter(&book, passing(0, 1, 5000, 1000));
+
+  ekiden_Results before, after;
+  ekiden_Book_results(&book, &before);
+  ekiden_Entry right = passing(0, 1, 5000, 2000);
+  assert(ekiden_Book_correct(&book, typo, &right).ok == 5);
+  assert(ekiden_Book_withdraw(&book, typo).failed == ekiden_Refusal_already_struck_out);
+  ekiden_Book_results(&book, &after);
+
+  ekiden_LineList history = ekiden_Book_history(&book);
+  assert(history.size == 6 && history.data[typo].state.replaced_by == 5);
+  ekiden_drop_LineList(&history);
+  ekiden_drop_Book(&book);  // Results outlive their book, and don't follow its changes.
+
+  ekiden_FlagList flags = ekiden_Results_flags(&before);
+  assert(flags.size == 1 && flags.data[0].line == typo && HAS(flags.data[0].other_line, 0));
+  assert(flags.data[0].problem == ekiden_Problem_too_fast);
+  assert(ekiden_Problem_message(flags.data[0].problem).size > 0);
+  ekiden_drop_FlagList(&flags);
+
+  ekiden_Checkpoint finish = {.leg = 1, .meters = 5000};
+  ekiden_Ranking road = ekiden_Results_road_order(&after, &finish).ok;
+  ekiden_Ranking standings = ekiden_Results_standings(&after, &finish).ok;
+  assert(road.rows.data[0].team == 1 && HAS(road.rows.data[0].places_gained, 1));
+  assert(standings.rows.data[1].team == 1 && HAS(standings.rows.data[1].seconds, 2200));
+  ekiden_drop_Ranking(&road);
+  ekiden_drop_Ranking(&standings);
+  ekiden_drop_Results(&before);
+  ekiden_drop_Results(&after);
+}
+
+static void test_extreme_numbers(void) {
+  ekiden_Leg legs[] = {{.meters = INT32_MAX}, {.meters = INT32_MAX}, {.meters = 1}};
+  ekiden_Book book = open_book(2, legs, 3);
+  ekiden_Entry bad = passing(INT64_MIN, 0, 1, 0);
+  assert(ekiden_Book_enter(&book, &bad).failed == ekiden_Refusal_no_such_team);
+  assert(ekiden_Book_withdraw(&book, INT64_MAX).failed == ekiden_Refusal_no_such_line);
+  assert(ekiden_Refusal_message(ekiden_Refusal_no_such_line).size > 0);
+
+  ekiden_Cutoff cutoff = {.kind = ekiden_Cutoff_behind_leader, .behind_leader = INT32_MAX};
+  assert(ekiden_Book_set_cutoff(&book, 0, &cutoff).kind == ekiden_NothingOrRefusal_ok);
+  int64_t sent_off[] = {0};
+  enter(&book, passing(0, 0, INT32_MAX, INT32_MAX));
+  enter(&book, passing(1, 0, INT32_MAX - 1, INT32_MAX));
+
+  ekiden_Results results;
+  ekiden_Book_results(&book, &results);
+  ekiden_Pace pace = ekiden_Results_pace(&results, 1, 0).ok;
+  assert(pace.kind == ekiden_Pace_needed && pace.needed.seconds_per_km == (INT32_MAX - 1LL) * 1000);
+  ekiden_drop_Results(&results);
+
+  enter(&book, group_start(1, 0, sent_off, 1));
+  enter(&book, passing(0, 1, INT32_MAX, INT32_MAX));
+  ekiden_Book_results(&book, &results);
+  ekiden_LegResultList rows = ekiden_Results_legs(&results, 0).ok;
+  assert(HAS(rows.data[1].total, 2LL * INT32_MAX) && !rows.data[2].total.is_some);
+  ekiden_drop_LegResultList(&rows);
+  ekiden_drop_Results(&results);
+  ekiden_drop_Book(&book);
+}
+
+// Far more than a real race has: 2,000 teams, timed at each kilometer of ten 20 km legs. A team
+// takes one second longer per leg than the one before it, and the slower ones are sent off.
+static void test_huge_race(void) {
+  enum { TEAMS = 2000, LEGS = 10, METERS = 20000, BEST = 3600, GAP = 1200 };
+  ekiden_Leg legs[LEGS];
+  for (int leg = 0; leg < LEGS; leg++) {
+    legs[leg] = (ekiden_Leg){.meters = METERS};
+    if (leg < LEGS - 1) {
+      legs[leg].cutoff = (ekiden_Cutoff){.kind = ekiden_Cutoff_behind_leader, .behind_leader = GAP};
+    }
+  }
+
+  ekiden_Book book = open_book(TEAMS, legs, LEGS);
+  static int32_t arrivals[TEAMS];
+  static int64_t sent_off[TEAMS];
+  for (int leg = 0; leg < LEGS; leg++) {
+    int32_t cutoff = arrivals[0] + GAP;
+    size_t late = 0;
+    for (int team = 0; team < TEAMS; team++) {
+      int32_t start = arrivals[team] > cutoff ? cutoff : arrivals[team];
+      if (arrivals[team] > cutoff) sent_off[late++] = team;
+      for (int km = 1; km <= 20; km++) {
+        enter(&book, passing(team, leg, km * 1000, start + (BEST + team) * km / 20));
+      }
+      arrivals[team] = start + BEST + team;
+    }
+    if (late > 0) enter(&book, group_start(leg, cutoff, sent_off, late));
+  }
+
+  ekiden_Results results;
+  ekiden_Book_results(&book, &results);
+  ekiden_Checkpoint finish = {.leg = LEGS - 1, .meters = METERS};
+  ekiden_Ranking standings = ekiden_Results_standings(&results, &finish).ok;
+  assert(standings.is_complete);
+  for (int team = 0; team < TEAMS; team++) {
+    ekiden_Row row = standings.rows.data[team];
+    assert(row.team == team && HAS(row.place, team + 1) && HAS(row.seconds, LEGS * (BEST + team)));
+  }
+  ekiden_drop_Ranking(&standings);
+  ekiden_drop_Results(&results);
+  ekiden_drop_Book(&book);
+}
+
+int main(void) {
+  test_group_start_and_correction();
+  test_extreme_numbers();
+  test_huge_race();
+  puts("The C interface works.");
+}
