@@ -10,3 +10,12 @@ compile() {
 
 compile test_api
 dist/test_api
+
+compile timebook
+dist/timebook < hosts/c/race.txt > dist/race.out
+diff hosts/c/race.expected dist/race.out
+
+status=0
+dist/timebook < hosts/c/mistakes.txt > dist/mistakes.out || status=$?
+diff hosts/c/mistakes.expected dist/mistakes.out
+test "$status" = 1

@@ -14,8 +14,8 @@ static ekiden_Book open_book(int32_t teams, const ekiden_Leg *legs, size_t leg_c
 }
 
 static ekiden_Entry passing(int64_t team, int64_t leg, int32_t meters, int32_t clock) {
-  return (ekiden_Entry){.kind = ekiden_Entry_passing,
-                        .passing = {.team = team, .at = {.leg = leg, .meters = meters}, .clock = clock}};
+  ekiden_Passing time = {.team = team, .at = {.leg = leg, .meters = meters}, .clock = clock};
+  return (ekiden_Entry){.kind = ekiden_Entry_passing, .passing = time};
 }
 
 static ekiden_Entry group_start(int64_t leg, int32_t clock, int64_t *teams, size_t count) {
