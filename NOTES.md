@@ -38,3 +38,4 @@
 - A pace is still given to a team that lost its own sash at an earlier group start.
 - A pace is unknown after a group start that doesn't name the team, and for a cutoff behind the
   leader while any team is known to be in but its time is missing or disputed.
+- A time or a distance is at most 2,147,483,647, and a race has at most 2^30 legs.
