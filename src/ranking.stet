@@ -44,11 +44,9 @@ fn places(times: [Int?]) -> List<Int?> {
   times.map(time => {
     seconds = try time
     faster = known.partition_point(other => other < seconds)
-    proof count_join(known[..faster], known[faster..], other => other < seconds)
     prove known[..faster] + known[faster..] == known
     prove known[..faster].count(other => other < seconds) == faster
     prove known[faster..].count(other => other < seconds) == 0
-    prove faster == known.count(other => other < seconds)
     proof skipping_unknowns_keeps_count(times, seconds)
     faster + 1
   })

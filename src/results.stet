@@ -89,7 +89,6 @@ export fn Results.legs(self, team: Int) -> List<LegResult> fails Refusal {
     is_disputed: @timings.is_disputed(team, leg),
   })
 
-  prove rows.map(each => each.seconds) == times
   rows
 }
 

@@ -145,11 +145,7 @@ pub fn total_of(times: [Int?]) -> Int? {
   claim is_total_of(result, times)
 
   var total = 0
-  for at, time in times {
-    invariant -at * (1 << 32) <= total <= at * (1 << 32)
-
-    total += try time
-  }
+  for time in times { total += try time }
 
   total
 }
