@@ -93,7 +93,9 @@ unknown until the contradiction is put right. The flags are for:
 - A leg time is the runner's finish minus their start, which is the gun, their group start or the
   teammate's finish. A total is exactly the sum of the leg times so far, and is unknown just when one
   of them is.
-- Every clock time that's used was entered for that team and spot, on a line that still stands.
+- Every start, finish and road-order time that's shown was entered for that team and spot, on a line
+  that still stands, apart from the gun at 0. That no entered time or group start is overlooked is
+  only tested.
 - The standings at the end of a leg use those totals. In the standings and the road order, each team
   appears once, in order of place, and its place is one more than the number of teams known to be
   faster. A team whose time is unknown has no place and no gain.
@@ -106,10 +108,10 @@ unknown until the contradiction is put right. The flags are for:
 
 ## What's only tested
 
-Which entries are flagged, that flagged times are set aside and all others are used, that a group
-start never saves a team time, the number of places gained, standings partway through a leg, and the
-C callers. The tests include made-up races whose true times are known, books of random nonsense, and
-a race of 2,000 teams and 400,000 entries, which takes about 0.1 s and 70 MB.
+Which entries are flagged, that flagged times are set aside, that a group start never saves a team
+time, the number of places gained, standings partway through a leg, and the C callers. The tests
+include made-up races whose true times are known, books of random nonsense, and a race of 2,000
+teams and 400,000 entries, which takes about 0.1 s and 70 MB.
 
 A wrong time that's plausible can't be detected. NOTES.md has the choices made where the spec is
 silent.

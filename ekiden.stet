@@ -73,7 +73,7 @@ export fn Book.history(self) -> List<Line> { @lines }
 
 // Reconciles the lines that stand. Free the results with `ekiden_drop_Results`.
 export fn Book.results(self) -> Results {
-  claim result.timings.is_from(@lines)
+  claim result.timings.race == @race and result.timings.is_from(@lines)
 
   Results.of(@race, @lines)
 }

@@ -30,7 +30,7 @@ pub data LegResult {
 
 pub fn Results.of(race: Race, lines: [Line]) -> Results {
   proved require every line in lines { line.entry.fits(race) }
-  claim result.timings.is_from(lines)
+  claim result.timings.race == race and result.timings.is_from(lines)
 
   marks = standing_marks(lines)
   var timings = Timings.of(race, marks)
@@ -97,6 +97,7 @@ export fn Results.legs(self, team: Int) -> List<LegResult> fails Refusal {
 export fn Results.standings(self, at: Checkpoint) -> Ranking fails Refusal {
   claim succeeds == @timings.race.has(at)
   claim if succeeds { ranks(result, @true_times(at)) }
+  claim if succeeds { result.rows.size == @timings.race.team_count }
 
   race = @timings.race
   race.check_checkpoint(at)
@@ -109,6 +110,12 @@ export fn Results.standings(self, at: Checkpoint) -> Ranking fails Refusal {
 export fn Results.road_order(self, at: Checkpoint) -> Ranking fails Refusal {
   claim succeeds == @timings.race.has(at)
   claim if succeeds { ranks(result, @clocks(at)) }
+  claim if succeeds { result.rows.size == @timings.race.team_count }
+  claim if succeeds {
+    every row in result.rows {
+      row.seconds == @timings.clock_at(row.team, at).map(clock => Int(clock))
+    }
+  }
 
   @timings.race.check_checkpoint(at)
   rank(@clocks(at), if at.leg == 0 { @no_times() } else { @starts(at.leg) })

@@ -29,6 +29,12 @@ test "a team that a group start should have named is flagged" {
   expect results.legs(each(1, 2))[1].start is none
 }
 
+test "a handover that the officials allowed after a group start can be recorded" {
+  results = results_of([group_start(1, 1100, [2]), arrival(1, 0, 1105), group_start(1, 1105, [1])])
+  expect results.flags() == []
+  expect results.legs(1)[1].start == 1105
+}
+
 test "a group start that's held back overrides the cutoff" {
   var book = book_of([arrival(0, 0, 1150), group_start(1, 1200, [1])])
   book.set_cutoff(0, :at(1100))
