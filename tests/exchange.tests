@@ -14,6 +14,29 @@ test "a forgotten group start is flagged, and doesn't put the team ahead" {
   expect book.results().standings(end_of(1)).rows.map(row => row.seconds) == [2100, 2151, none]
 }
 
+test "a forgotten group start is flagged at a later exchange too" {
+  var book = book_of([
+    arrival(0, 0, 900),
+    arrival(0, 1, 1800),
+    arrival(0, 2, 3000),
+    arrival(1, 0, 950),
+    arrival(1, 1, 2101),
+    arrival(1, 2, 2950),
+  ])
+
+  book.set_cutoff(1, each(:at(2000), :behind_leader(200)))
+  expect book.results().flags()
+    == [Flag { problem: :no_group_start, team: 1, leg: 1, line: 4, other_line: none }]
+  expect book.results().standings(end_of(2)).rows.map(row => row.seconds) == [3000, none, none]
+
+  start = book.enter(group_start(2, 2000, [2]))
+  expect book.results().flags()
+    == [Flag { problem: :left_out_of_group_start, team: 1, leg: 1, line: 4, other_line: start }]
+
+  _ = book.correct(start, group_start(2, 2000, [1, 2]))
+  expect book.results().standings(end_of(2)).rows.map(row => row.seconds) == [3000, 3051, none]
+}
+
 test "a handover stands if the cutoff is extended to its second, or waived" {
   var book = book_of([arrival(0, 0, 900), arrival(1, 0, 1201)])
   book.set_cutoff(0, :at(1200))

@@ -29,6 +29,13 @@ test "the fastest pace is possible, and a second less isn't" {
     == [Flag { problem: :too_fast, team: 2, leg: 0, line: 0, other_line: none }]
 }
 
+test "what's too fast depends on the race's own fastest pace" {
+  (fastest_pace, least) = each((i32(60), i32(300)), (i32(200), i32(1000)))
+  expect book_of([arrival(0, 0, least)], fastest_pace: fastest_pace).results().flags() == []
+  expect book_of([arrival(0, 0, least - 1)], fastest_pace: fastest_pace).results().flags()
+    == [Flag { problem: :too_fast, team: 0, leg: 0, line: 0, other_line: none }]
+}
+
 test "two spots that are a few strides apart can share a second" {
   expect problems([passing(0, 0, 4995, 900), arrival(0, 0, 900)]) == []
 }

@@ -1,11 +1,11 @@
 import ../ekiden { Book }
 import ../src/entry { Entry, GroupStart, Passing }
-import ../src/race { Checkpoint, Leg, Meters, Seconds }
+import ../src/race { Checkpoint, Leg, Meters, Seconds, SecondsPerKm }
 import ../src/results { Results }
 
-// Three legs of 5 km, each of which takes at least 600 seconds.
-pub fn new_book(team_count: i32 = 3) -> Book {
-  Book.new(team_count, List.filled(3, Leg { meters: 5000 }), 120)
+// Three legs of 5 km, each of which takes at least 600 seconds at the usual fastest pace.
+pub fn new_book(team_count: i32 = 3, fastest_pace: SecondsPerKm = 120) -> Book {
+  Book.new(team_count, List.filled(3, Leg { meters: 5000 }), fastest_pace)
 }
 
 pub fn end_of(leg: Int) -> Checkpoint { Checkpoint { leg, meters: 5000 } }
@@ -20,8 +20,8 @@ pub fn group_start(leg: Int, clock: Seconds, teams: [Int]) -> Entry {
   :group_start(GroupStart { leg, clock, teams })
 }
 
-pub fn book_of(entries: [Entry], team_count: i32 = 3) -> Book {
-  var book = new_book(team_count)
+pub fn book_of(entries: [Entry], team_count: i32 = 3, fastest_pace: SecondsPerKm = 120) -> Book {
+  var book = new_book(team_count, fastest_pace)
   for entry in entries { _ = book.enter(entry) }
   book
 }

@@ -67,3 +67,13 @@ test "a flagged group start times nobody" {
   entries = [group_start(1, 1500, [0, 1]), arrival(0, 1, 2400), arrival(1, 1, 1600)]
   expect leg_times(entries, each(0, 1)) == [none, none, none]
 }
+
+test "a flag on one wave leaves the other waves at that exchange alone" {
+  waves = [group_start(1, 1500, [0]), group_start(1, 1600, [1]), group_start(1, 1600, [2])]
+  too_soon = each(0, 1)
+  results = results_of(waves + [arrival(too_soon, 1, 1700)])
+  starts: List<Int?> = if too_soon == 0 { [none, 1600, 1600] } else { [1500, none, none] }
+  for team, start in starts {
+    expect results.legs(team)[1].start.map(clock => Int(clock)) == start
+  }
+}

@@ -54,6 +54,15 @@ test "a cutoff that takes more than the fastest pace is out of reach" {
   })
 }
 
+test "what's out of reach depends on the race's own fastest pace" {
+  fastest_pace = each(i32(60), i32(200))
+  var book = book_of([passing(0, 0, 4000, 900)], fastest_pace: fastest_pace)
+  book.set_cutoff(0, :at(901 + fastest_pace))
+  expect book.results().pace(0, 0) is :needed(target) and target.seconds_per_km == fastest_pace
+  book.set_cutoff(0, :at(900 + fastest_pace))
+  expect book.results().pace(0, 0) is :out_of_reach(_)
+}
+
 test "there's no pace once the next runner has left" {
   expect pace([arrival(0, 0, 999)], :at(1000)) == :handed_over
   expect pace([group_start(1, 1000, [0])], :at(1000)) == :sent_off
