@@ -27,6 +27,8 @@
 ## Other rules
 - The same time entered twice is accepted. Two different times for one spot are flagged, and the
   later entry doesn't win.
+- A time is checked against the team's previous one, and then against all of its earlier times that
+  aren't disputed, back to the gun or its latest group start. So one slip doesn't flag all the rest.
 - A runner may be in a group start in the very second that the teammate arrives, or not. The entry
   decides.
 - While a flag stands, every time of the runners that its lines are about is unknown. For a group

@@ -1,6 +1,6 @@
 // Finds the entries that can't all be true.
 
-import ./marks { Mark, is_in_order }
+import ./marks { Mark, Runner, is_in_order }
 import ./race { Checkpoint, Race, Seconds, start_of }
 
 pub table Problem         | wording: Str {
@@ -46,6 +46,37 @@ pub fn clashes_along_course(race: Race, marks: [Mark]) -> List<Clash> {
     from = previous?.at else start_of(0)
     if step_problem(race, from, previous?.clock else 0, mark) is some(problem) {
       clashes.push(Clash { problem, mark, other: previous })
+    }
+  }
+
+  clashes
+}
+
+// Of a team's undisputed times so far, the one that leaves it the least slack further on. Before
+// the first, it's the gun, and has no mark.
+data Anchor { at: Checkpoint, clock: Seconds = 0, mark: Mark? = none }
+
+// Finds the undisputed times that fit the mark before them, but not one further back. That happens
+// if the mark before is itself wrong, or if the second that each step is allowed for rounding adds
+// up. `marks` is in `standing_marks` order.
+pub fn clashes_further_back(race: Race, marks: [Mark], disputed: Set<Runner>) -> List<Clash> {
+  proved require is_in_order(marks) and every mark in marks { race.covers(mark.at) }
+
+  var clashes = List<Clash>(), anchor = Anchor { at: start_of(0) }
+  for index, mark in marks {
+    invariant race.covers(anchor.at) and (index == 0 or anchor.at.leg <= marks[index - 1].at.leg)
+
+    if index > 0 and marks[index - 1].team != mark.team { anchor = Anchor { at: start_of(0) } }
+    here = Anchor { at: mark.at, clock: mark.clock, mark }
+    if disputed.has(mark.runner()) {
+      // Whenever this runner was really sent off, it wasn't before the gun.
+      if mark.is_group_start() { anchor = Anchor { at: mark.at } }
+    } else if mark.is_group_start() {
+      anchor = here
+    } else if step_problem(race, anchor.at, anchor.clock, mark) is some(problem) {
+      clashes.push(Clash { problem, mark, other: anchor.mark })
+    } else if (i128(mark.clock) - anchor.clock) * 1000 >= race.least_millis(anchor.at, mark.at) {
+      anchor = here
     }
   }
 

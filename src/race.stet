@@ -93,6 +93,13 @@ pub fn Race.end_of(self, leg: Int) -> Checkpoint {
 pub fn Race.least_seconds(self, from: Checkpoint, to: Checkpoint) -> i128 {
   require 0 <= from.leg <= to.leg < @legs.size
 
+  @least_millis(from, to) / 1000
+}
+
+// How long the fastest possible runner takes between two spots, in milliseconds.
+pub fn Race.least_millis(self, from: Checkpoint, to: Checkpoint) -> i128 {
+  require 0 <= from.leg <= to.leg < @legs.size
+
   meters = @legs[from.leg..to.leg].sum(leg => i128(leg.meters)) + to.meters - from.meters
-  meters * @fastest_pace / 1000
+  meters * @fastest_pace
 }

@@ -2,7 +2,7 @@
 
 import ./entry { Line }
 import ./exchange { late_handovers }
-import ./flags { Flag, clashes_along_course }
+import ./flags { Flag, clashes_along_course, clashes_further_back }
 import ./marks { standing_marks }
 import ./pace { Pace, pace_of }
 import ./race { Checkpoint, Race, Seconds }
@@ -37,10 +37,13 @@ pub fn Results.of(race: Race, lines: [Line]) -> Results {
   clashes = clashes_along_course(race, marks)
   timings.set_aside(clashes)
 
-  // This comes second so that a leader's impossible time doesn't make everyone else late.
+  distant = clashes_further_back(race, marks, timings.disputed)
+  timings.set_aside(distant)
+
+  // This comes last so that a leader's impossible time doesn't make everyone else late.
   late = late_handovers(timings)
   timings.set_aside(late)
-  Results { timings, flagged: (clashes + late).map(clash => clash.flag()) }
+  Results { timings, flagged: (clashes + distant + late).map(clash => clash.flag()) }
 }
 
 // Returns the impossible entries. Free the list with `ekiden_drop_FlagList`.

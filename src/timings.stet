@@ -9,7 +9,7 @@ pub type Timings {
   pub readonly race: Race,
   // Each runner's marks are in order along the leg.
   marks: Map<Runner, List<Mark>>,
-  disputed: Set<Runner>,
+  pub readonly disputed: Set<Runner>,
 }
   claim every runner, group in @marks {
     every mark in group { mark.runner() == runner and @race.covers(mark.at) }

@@ -1,6 +1,6 @@
 import ../src/entry { Entry }
 import ../src/flags { Flag, Problem }
-import ./helpers { arrival, book_of, group_start, passing, results_of }
+import ./helpers { arrival, book_of, end_of, group_start, passing, results_of }
 
 fn problems(entries: [Entry]) -> List<Problem> {
   results_of(entries).flags().map(flag => flag.problem)
@@ -38,6 +38,37 @@ test "what's too fast depends on the race's own fastest pace" {
 
 test "two spots that are a few strides apart can share a second" {
   expect problems([passing(0, 0, 4995, 900), arrival(0, 0, 900)]) == []
+}
+
+test "checkpoints along the way don't excuse a leg that's too fast" {
+  expect results_of([passing(0, 0, 1004, 120), arrival(0, 0, 599)]).flags()
+    == [Flag { problem: :too_fast, team: 0, leg: 0, line: 1, other_line: none }]
+
+  so_far = [each(arrival(0, 0, 900), group_start(1, 900, [0])), passing(0, 1, 1004, 1020)]
+  expect problems(so_far + [arrival(0, 1, 1500)]) == []
+  expect results_of(so_far + [arrival(0, 1, 1499)]).flags()
+    == [Flag { problem: :too_fast, team: 0, leg: 1, line: 2, other_line: 0 }]
+}
+
+test "a flagged time doesn't vouch for an impossible one after it" {
+  var book = book_of([arrival(0, 0, 90), arrival(0, 1, 700), arrival(1, 1, 1800)])
+  book.set_cutoff(1, :behind_leader(300))
+  expect book.results().flags() == [
+    Flag { problem: :too_fast, team: 0, leg: 0, line: 0, other_line: none },
+    Flag { problem: :too_fast, team: 0, leg: 1, line: 1, other_line: none },
+  ]
+  expect book.results().road_order(end_of(1)).rows.map(row => row.seconds) == [1800, none, none]
+}
+
+test "after a flagged group start, a time is flagged only if no start would explain it" {
+  starts = [group_start(1, 5000, [0]), group_start(1, 0, [0]), passing(0, 1, 1, 0)]
+  expect problems(starts + [arrival(0, 2, 1199)]) == [:two_times, :out_of_order, :too_fast]
+  expect problems(starts + [arrival(0, 2, 1200)]) == [:two_times, :out_of_order]
+}
+
+test "one time that's far too late doesn't flag all that follow it" {
+  expect problems([arrival(0, 0, 9000), arrival(0, 1, 1800), arrival(0, 2, 2700)])
+    == [:out_of_order]
 }
 
 test "a runner who was sent off may pass a checkpoint before the teammate is in" {
