@@ -19,12 +19,36 @@ pub fn cutoff_clock(timings: Timings, leg: Int) -> Int? {
   }
 }
 
-// Returns the last group start from the exchange, which may send runners off in several waves.
-pub fn last_group_start(timings: Timings, leg: Int) -> Mark? {
+// Returns the group starts from the exchange, which may send runners off in several waves.
+pub fn group_starts(timings: Timings, leg: Int) -> List<Mark> {
   require 0 <= leg < timings.race.legs.size
 
-  starts = timings.race.teams().filter_map(team => timings.entered(team, start_of(leg + 1)))
-  starts.max_by(start => start.clock)
+  timings.race.teams().filter_map(team => timings.entered(team, start_of(leg + 1)))
+}
+
+// The last second for a handover, and the group start that set it, unless the cutoff did.
+data Closing { clock: Int, group_start: Mark? }
+
+fn closing_of(timings: Timings, leg: Int) -> Closing? {
+  require 0 <= leg < timings.race.legs.size
+
+  // When the runners really left counts for more than when they were due to.
+  starts = group_starts(timings, leg)
+  if last_wave(starts.filter(start => not timings.is_flagged_start(start))) is some(closing) {
+    return closing
+  }
+
+  // A flagged group start may be right, so it can close the exchange. But it may be wrong, so it
+  // can't keep the exchange open.
+  flagged = last_wave(starts)
+  cutoff = cutoff_clock(timings, leg) else return flagged
+  if flagged is some(wave) and wave.clock <= cutoff { return wave }
+  Closing { clock: cutoff, group_start: none }
+}
+
+fn last_wave(starts: [Mark]) -> Closing? {
+  last = try starts.max_by(start => start.clock)
+  Closing { clock: last.clock, group_start: last }
 }
 
 // Finds the handovers that were made after the next runner should have left. If such a team was
@@ -32,22 +56,19 @@ pub fn last_group_start(timings: Timings, leg: Int) -> Mark? {
 pub fn late_handovers(timings: Timings) -> List<Clash> {
   var clashes = List<Clash>()
   for leg in 0..timings.race.legs.size - 1 {
-    // When the runners really left counts for more than when they were due to.
-    group_start = last_group_start(timings, leg)
-    closed: Int? = if group_start is some(start) {
-      Int(start.clock)
-    } else {
-      cutoff_clock(timings, leg)
-    }
-
-    deadline = closed else continue
+    closing = closing_of(timings, leg) else continue
     for team in timings.race.teams() {
       if timings.was_sent_off(team, leg + 1) or timings.is_disputed(team, leg) { continue }
-      if timings.entered(team, timings.race.end_of(leg)) is some(mark) and mark.clock > deadline {
+      mark = timings.entered(team, timings.race.end_of(leg)) else continue
+      if mark.clock > closing.clock {
         clashes.push(Clash {
-          problem: if group_start is none { :no_group_start } else { :left_out_of_group_start },
+          problem: if closing.group_start is none {
+            :no_group_start
+          } else {
+            :left_out_of_group_start
+          },
           mark,
-          other: group_start,
+          other: closing.group_start,
         })
       }
     }

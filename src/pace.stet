@@ -1,6 +1,6 @@
 // The pace that gets a runner to the exchange before the cutoff.
 
-import ./exchange { cutoff_clock, last_group_start }
+import ./exchange { cutoff_clock, group_starts }
 import ./race { Meters, Seconds, SecondsPerKm }
 import ./timings { Timings }
 
@@ -33,7 +33,7 @@ pub fn pace_of(timings: Timings, team: Int, leg: Int) -> Pace {
   if race.legs[leg].cutoff is :no_cutoff { return :no_cutoff }
 
   // A team that a group start doesn't name has presumably come in, though its time hasn't.
-  if is_in_untimed(timings, team, leg) or last_group_start(timings, leg) is not none {
+  if is_in_untimed(timings, team, leg) or not group_starts(timings, leg).is_empty() {
     return :unknown
   }
 

@@ -10,6 +10,8 @@ pub type Timings {
   // Each runner's marks are in order along the leg.
   marks: Map<Runner, List<Mark>>,
   pub readonly disputed: Set<Runner>,
+  // The spot and the time of each group start that a flag names.
+  flagged_starts: Set<(Checkpoint, Seconds)>,
 }
   claim every runner, group in @marks {
     every mark in group { mark.runner() == runner and @race.covers(mark.at) }
@@ -23,7 +25,12 @@ pub fn Timings.of(race: Race, marks: [Mark]) -> Timings {
     every mark in group { marks.has(mark) and mark.runner() == runner }
   }
 
-  Timings { race, marks: marks.group_by(mark => mark.runner()), disputed: Set() }
+  Timings {
+    race,
+    marks: marks.group_by(mark => mark.runner()),
+    disputed: Set(),
+    flagged_starts: Set(),
+  }
 }
 
 // Nothing says which of two clashing lines is wrong, or whether the runner's other times share the
@@ -33,10 +40,15 @@ pub fn Timings.set_aside(edit self, clashes: [Clash]) {
   @disputed.extend(flagged.map(mark => mark.runner()))
 
   group_starts = flagged.filter(mark => mark.is_group_start())
-  flagged_starts = Set.of(group_starts.map(mark => (mark.at, mark.clock)))
+  @flagged_starts.extend(group_starts.map(mark => (mark.at, mark.clock)))
   for runner, marks in @marks {
-    if marks.any(mark => flagged_starts.has((mark.at, mark.clock))) { @disputed.add(runner) }
+    if marks.any(mark => @is_flagged_start(mark)) { @disputed.add(runner) }
   }
+}
+
+// Whether a flag names this group start, for any of its teams.
+pub fn Timings.is_flagged_start(self, mark: Mark) -> Bool {
+  @flagged_starts.has((mark.at, mark.clock))
 }
 
 pub fn Timings.is_disputed(self, team: Int, leg: Int) -> Bool {

@@ -1,5 +1,5 @@
 import ../src/flags { Flag }
-import ./helpers { arrival, book_of, end_of, group_start, results_of }
+import ./helpers { arrival, book_of, end_of, group_start, passing, results_of }
 
 test "a forgotten group start is flagged, and doesn't put the team ahead" {
   var book =
@@ -62,6 +62,45 @@ test "a group start that's held back overrides the cutoff" {
   var book = book_of([arrival(0, 0, 1150), group_start(1, 1200, [1])])
   book.set_cutoff(0, :at(1100))
   expect book.results().flags() == []
+}
+
+test "a flagged group start doesn't excuse a late handover" {
+  var book = book_of([
+    arrival(0, 0, 900),
+    arrival(1, 0, 1201),
+    arrival(2, 0, 1300),
+    arrival(0, 1, 2100),
+    arrival(1, 1, 2050),
+    group_start(1, 11_000, [2]),
+  ])
+
+  book.set_cutoff(0, each(:at(1100), :behind_leader(200)))
+  expect book.results().flags() == [
+    Flag { problem: :already_arrived, team: 2, leg: 1, line: 5, other_line: 2 },
+    Flag { problem: :no_group_start, team: 1, leg: 0, line: 1, other_line: none },
+  ]
+  expect book.results().standings(end_of(1)).rows.map(row => row.seconds) == [2100, none, none]
+
+  _ = book.correct(5, group_start(1, 1250, [2]))
+  expect book.results().flags() == []
+}
+
+test "a flagged group start still closes the exchange" {
+  var book = book_of([group_start(1, 1100, [2]), arrival(2, 1, 1200), arrival(1, 0, 1101)])
+  book.set_cutoff(0, each(:no_cutoff, :at(1100), :at(1500)))
+  expect book.results().flags().map(flag => flag.problem) == [:too_fast, :left_out_of_group_start]
+}
+
+test "a group start still counts if only its runner's later times are flagged" {
+  var book = book_of([
+    arrival(0, 0, 1150),
+    group_start(1, 1200, [1]),
+    passing(1, 1, 2000, 1600),
+    passing(1, 1, 2000, 1601),
+  ])
+
+  book.set_cutoff(0, :at(1100))
+  expect book.results().flags().map(flag => flag.problem) == [:two_times]
 }
 
 test "a team may hand over between two waves" {
