@@ -30,7 +30,7 @@
 
 ## Other rules
 - The same time entered twice is accepted. Two different times for one spot are flagged, and the
-  later entry doesn't win.
+  later entry doesn't win. If several lines give the same flagged time, the flag names the first.
 - A time is checked against the team's previous one, and then against all of its earlier times that
   aren't disputed, back to the gun or its latest group start. So one slip doesn't flag all the rest.
 - A runner may be in a group start in the very second that the teammate arrives, or not. The entry

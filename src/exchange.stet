@@ -54,6 +54,10 @@ fn last_wave(starts: [Mark]) -> Closing? {
 // Finds the handovers that were made after the next runner should have left. If such a team was
 // sent off and nobody entered that, its total would come out too short.
 pub fn late_handovers(timings: Timings) -> List<Clash> {
+  claim every clash in result {
+    timings.has(clash.mark) and if clash.other is some(other) { timings.has(other) }
+  }
+
   var clashes = List<Clash>()
   for leg in 0..timings.race.legs.size - 1 {
     closing = closing_of(timings, leg) else continue

@@ -1,6 +1,7 @@
 // Finds the entries that can't all be true.
 
-import ./marks { Mark, Runner, is_in_order }
+import ./entry { Line }
+import ./marks { Mark, Runner, first_lines, is_in_order }
 import ./race { Checkpoint, Race, Seconds, start_of }
 
 pub table Problem         | wording: Str {
@@ -21,19 +22,34 @@ pub data Flag { problem: Problem, team: Int, leg: Int, line: Int, other_line: In
 // A flag, with all that its lines say.
 pub data Clash { problem: Problem, mark: Mark, other: Mark? }
 
-pub fn Clash.flag(self) -> Flag {
-  Flag {
-    problem: @problem,
-    team: @mark.team,
-    leg: @mark.at.leg,
-    line: @mark.line,
-    other_line: @other?.line,
+pub spec fn Clash.is_among(self, marks: [Mark]) -> Bool {
+  marks.has(@mark) and if @other is some(other) { marks.has(other) }
+}
+
+pub fn flagged_marks(clashes: [Clash]) -> List<Mark> {
+  clashes.map(clash => clash.mark) + clashes.filter_map(clash => clash.other)
+}
+
+// Finds the lines that each clash is about.
+pub fn flags_for(clashes: [Clash], lines: [Line]) -> List<Flag> {
+  proved require every clash in clashes {
+    clash.mark.is_from(lines) and if clash.other is some(other) { other.is_from(lines) }
   }
+
+  numbers = first_lines(lines, Set.of(flagged_marks(clashes)))
+  clashes.map(clash => Flag {
+    problem: clash.problem,
+    team: clash.mark.team,
+    leg: clash.mark.at.leg,
+    line: numbers[clash.mark],
+    other_line: clash.other.map(other => numbers[other]),
+  })
 }
 
 // Compares each mark with the same team's previous one. `marks` is in `standing_marks` order.
 pub fn clashes_along_course(race: Race, marks: [Mark]) -> List<Clash> {
   proved require is_in_order(marks) and every mark in marks { race.covers(mark.at) }
+  claim every clash in result { clash.is_among(marks) }
 
   var clashes = List<Clash>()
   for index, mark in marks {
@@ -61,6 +77,7 @@ data Anchor { at: Checkpoint, clock: Seconds = 0, mark: Mark? = none }
 // up. `marks` is in `standing_marks` order.
 pub fn clashes_further_back(race: Race, marks: [Mark], disputed: Set<Runner>) -> List<Clash> {
   proved require is_in_order(marks) and every mark in marks { race.covers(mark.at) }
+  claim every clash in result { clash.is_among(marks) }
 
   var clashes = List<Clash>(), anchor = Anchor { at: start_of(0) }
   for index, mark in marks {

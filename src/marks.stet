@@ -4,8 +4,9 @@
 import ./entry { Line }
 import ./race { Checkpoint, Seconds, start_of }
 
-// A team's runner was at a spot at a time, according to a line.
-pub data Mark { team: Int, at: Checkpoint, clock: Seconds, line: Int }
+// A team's runner was at a spot at a time. It doesn't say on which line, so that no result can
+// depend on when an entry was made, or on what was struck out before it.
+pub data Mark { team: Int, at: Checkpoint, clock: Seconds }
 
 // The person who runs one leg for one team.
 pub data Runner { team: Int, leg: Int }
@@ -21,9 +22,8 @@ pub spec fn is_in_order(marks: [Mark]) -> Bool {
   }
 }
 
-// The mark's line stands, and says just what the mark does.
-pub spec fn Mark.is_from(self, lines: [Line]) -> Bool {
-  line = lines.get(@line) else return false
+// The line stands, and says just what the mark does.
+pub spec fn Mark.is_on(self, line: Line) -> Bool {
   line.state is :stands and match line.entry {
     :passing(passing) => passing.team == @team and passing.at == @at and passing.clock == @clock
     :group_start(start) =>
@@ -31,27 +31,61 @@ pub spec fn Mark.is_from(self, lines: [Line]) -> Bool {
   }
 }
 
-// Returns the marks of the lines that stand, a team at a time, in order along the course.
+pub spec fn Mark.is_from(self, lines: [Line]) -> Bool {
+  any line in lines { @is_on(line) }
+}
+
+// Returns the marks of the lines that stand, once each, a team at a time, in order along the
+// course.
 pub fn standing_marks(lines: [Line]) -> List<Mark> {
   claim every mark in result { mark.is_from(lines) }
   claim is_in_order(result)
 
   var marks = List<Mark>()
+  for line in lines { add_marks(edit marks, line) }
+  marks.sort_by(mark => (mark.team, mark.at.leg, mark.at.meters, mark.clock))
+  marks.dedup()
+  marks
+}
+
+// Returns the number of the first line that each of the `wanted` marks is on.
+pub fn first_lines(lines: [Line], wanted: Set<Mark>) -> Map<Mark, Int> {
+  claim every mark in wanted { result.has(mark) or not mark.is_from(lines) }
+  claim every mark, number in result { 0 <= number < lines.size and mark.is_on(lines[number]) }
+
+  var numbers = Map<Mark, Int>(), marks = List<Mark>()
   for number, line in lines {
-    if line.state is not :stands { continue }
-    match line.entry {
-      :passing(passing) => {
-        marks.push(Mark { team: passing.team, at: passing.at, clock: passing.clock, line: number })
-      }
-      :group_start(start) => {
-        at = start_of(start.leg)
-        for team in start.teams {
-          marks.push(Mark { team, at, clock: start.clock, line: number })
-        }
-      }
+    invariant every mark in wanted {
+      numbers.has(mark) or every earlier in 0..number { not mark.is_on(lines[earlier]) }
+    }
+
+    marks.clear()
+    add_marks(edit marks, line)
+    spec before = numbers
+    for index, mark in marks {
+      invariant every found, _ in before { numbers.has(found) }
+      invariant every done in marks[..index] { numbers.has(done) or not wanted.has(done) }
+
+      if wanted.has(mark) and not numbers.has(mark) { numbers[mark] = number }
     }
   }
 
-  marks.sort_by(mark => (mark.team, mark.at.leg, mark.at.meters, mark.clock))
-  marks
+  numbers
+}
+
+fn add_marks(edit marks: List<Mark>, line: Line) {
+  claim every mark: Mark {
+    marks.has(mark) == ((old marks).has(mark) or mark.is_on(line))
+  }
+
+  if line.state is not :stands { return }
+  match line.entry {
+    :passing(passing) =>
+      marks.push(Mark { team: passing.team, at: passing.at, clock: passing.clock })
+    :group_start(start) => {
+      for team in start.teams {
+        marks.push(Mark { team, at: start_of(start.leg), clock: start.clock })
+      }
+    }
+  }
 }

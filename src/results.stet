@@ -1,12 +1,12 @@
 // What a book's entries add up to.
 
 import ./entry { Line }
-import ./exchange { late_handovers }
-import ./flags { Flag, clashes_along_course, clashes_further_back }
+import ./flags { Flag, flags_for }
 import ./marks { standing_marks }
 import ./pace { Pace, pace_of }
 import ./race { Checkpoint, Race, Seconds }
 import ./ranking { Ranking, rank, ranks }
+import ./reconcile { Reconciled, reconcile }
 import ./refusal { Refusal }
 import ./timings { Timings, is_total_of, total_of }
 
@@ -32,18 +32,8 @@ pub fn Results.of(race: Race, lines: [Line]) -> Results {
   proved require every line in lines { line.entry.fits(race) }
   claim result.timings.race == race and result.timings.is_from(lines)
 
-  marks = standing_marks(lines)
-  var timings = Timings.of(race, marks)
-  clashes = clashes_along_course(race, marks)
-  timings.set_aside(clashes)
-
-  distant = clashes_further_back(race, marks, timings.disputed)
-  timings.set_aside(distant)
-
-  // This comes last so that a leader's impossible time doesn't make everyone else late.
-  late = late_handovers(timings)
-  timings.set_aside(late)
-  Results { timings, flagged: (clashes + distant + late).map(clash => clash.flag()) }
+  Reconciled { timings, clashes } = reconcile(race, standing_marks(lines))
+  Results { timings, flagged: flags_for(clashes, lines) }
 }
 
 // Returns the impossible entries. Free the list with `ekiden_drop_FlagList`.

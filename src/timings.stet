@@ -1,7 +1,7 @@
 // The times that can be relied on, and the leg times that follow from them.
 
 import ./entry { Line }
-import ./flags { Clash }
+import ./flags { Clash, flagged_marks }
 import ./marks { Mark, Runner }
 import ./race { Checkpoint, Meters, Race, Seconds, max_legs, start_of }
 
@@ -21,9 +21,7 @@ pub type Timings {
 pub fn Timings.of(race: Race, marks: [Mark]) -> Timings {
   proved require every mark in marks { race.covers(mark.at) }
   claim result.race == race
-  claim every runner, group in result.marks {
-    every mark in group { marks.has(mark) and mark.runner() == runner }
-  }
+  claim result.holds(marks)
 
   Timings {
     race,
@@ -33,10 +31,19 @@ pub fn Timings.of(race: Race, marks: [Mark]) -> Timings {
   }
 }
 
+// Whether a line that stands has this mark, even if it's disputed.
+pub spec fn Timings.has(self, mark: Mark) -> Bool {
+  @marks.get(Runner { team: mark.team, leg: mark.at.leg }) is some(group) and group.has(mark)
+}
+
+pub spec fn Timings.holds(self, marks: [Mark]) -> Bool {
+  every mark: Mark { @has(mark) == marks.has(mark) }
+}
+
 // Nothing says which of two clashing lines is wrong, or whether the runner's other times share the
 // mistake. So all of them are set aside, and a flagged group start is set aside for everyone in it.
 pub fn Timings.set_aside(edit self, clashes: [Clash]) {
-  flagged = clashes.map(clash => clash.mark) + clashes.filter_map(clash => clash.other)
+  flagged = flagged_marks(clashes)
   @disputed.extend(flagged.map(mark => mark.runner()))
 
   group_starts = flagged.filter(mark => mark.is_group_start())
@@ -57,6 +64,11 @@ pub fn Timings.is_disputed(self, team: Int, leg: Int) -> Bool {
 
 // Returns what was entered for a spot, even if it's disputed.
 pub fn Timings.entered(self, team: Int, at: Checkpoint) -> Mark? {
+  claim if result is some(mark) { @has(mark) and mark.team == team and mark.at == at }
+  claim every mark: Mark {
+    if @has(mark) and mark.team == team and mark.at == at { result is not none }
+  }
+
   marks = try @marks.get(Runner { team, leg: at.leg })
   marks.last_where(mark => mark.at == at)
 }

@@ -14,6 +14,17 @@ test "two timekeepers may agree, but not disagree" {
     == [Flag { problem: :two_times, team: 1, leg: 0, line: 0, other_line: 1 }]
 }
 
+test "a time that was entered twice is flagged once, on the first line that stands" {
+  var book =
+    book_of([arrival(0, 0, 900), arrival(0, 0, 900), arrival(0, 1, 901), arrival(0, 1, 901)])
+  expect book.results().flags()
+    == [Flag { problem: :too_fast, team: 0, leg: 1, line: 2, other_line: 0 }]
+  book.withdraw(0)
+  book.withdraw(2)
+  expect book.results().flags()
+    == [Flag { problem: :too_fast, team: 0, leg: 1, line: 3, other_line: 1 }]
+}
+
 test "a team's times can't go backward, even past a missed exchange" {
   expect problems([passing(0, 0, 1000, 901), arrival(0, 0, 900)]) == [:out_of_order]
   expect problems([arrival(0, 0, 5000), arrival(0, 2, 4000)]) == [:out_of_order]
