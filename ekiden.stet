@@ -4,6 +4,7 @@
 must not panic
 
 import ./src/entry { Entry, Line, LineState }
+import ./src/marks { say_the_same, standing_marks }
 import ./src/race { Cutoff, Leg, Race, SecondsPerKm }
 import ./src/refusal { Refusal }
 import ./src/results { Results }
@@ -12,7 +13,7 @@ import ./src/results { Results }
 export const usual_fastest_pace: SecondsPerKm = 120
 
 // The record of one race. As on paper, a wrong line is struck out and never erased.
-pub type Book { race: Race, lines: List<Line> = [] }
+pub type Book { pub readonly race: Race, pub readonly lines: List<Line> = [] }
   claim every line in @lines { line.entry.fits(@race) }
 
 // Opens an empty book. Times that mean running faster than `fastest_pace` are impossible.
@@ -23,7 +24,7 @@ export fn Book.new(team_count: i32, legs: [Leg], fastest_pace: SecondsPerKm) -> 
 // Writes an entry on a new line, and returns the line's number, from 0. Entries may come in any
 // order.
 export fn Book.enter(edit self, entry: Entry) -> Int fails Refusal {
-  claim succeeds == entry.fits(@race)
+  claim succeeds == entry.fits(@race) and @race == old @race
   claim if fails { self == old self }
   claim if succeeds {
     result == old @lines.size and @lines == old @lines + [Line { entry, state: :stands }]
@@ -45,6 +46,12 @@ export fn Book.correct(edit self, line: Int, entry: Entry) -> Int fails Refusal 
       and @lines[result] == Line { entry, state: :stands }
   }
 
+  // The book says what it would if that line had been right at first.
+  claim if succeeds {
+    @race == old @race
+      and say_the_same(@lines, (old @lines).with_item_at(line, Line { entry, state: :stands }))
+  }
+
   @check_stands(line)
   correction = @enter(entry)
   @lines[line].state = :replaced_by(correction)
@@ -55,6 +62,11 @@ export fn Book.correct(edit self, line: Int, entry: Entry) -> Int fails Refusal 
 export fn Book.withdraw(edit self, line: Int) fails Refusal {
   claim succeeds == old (@lines.get(line)?.state == :stands)
   claim if fails { self == old self } else { is_struck_out(line, :withdrawn, old @lines, @lines) }
+
+  // The book says what it would if that line had never been written.
+  claim if succeeds {
+    @race == old @race and say_the_same(@lines, (old @lines).without(line))
+  }
 
   @check_stands(line)
   @lines[line].state = :withdrawn
@@ -74,6 +86,7 @@ export fn Book.history(self) -> List<Line> { @lines }
 // Reconciles the lines that stand. Free the results with `ekiden_drop_Results`.
 export fn Book.results(self) -> Results {
   claim result.timings.race == @race and result.timings.is_from(@lines)
+  claim result.is_of(@race, standing_marks(@lines))
 
   Results.of(@race, @lines)
 }

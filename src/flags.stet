@@ -26,6 +26,10 @@ pub spec fn Clash.is_among(self, marks: [Mark]) -> Bool {
   marks.has(@mark) and if @other is some(other) { marks.has(other) }
 }
 
+pub spec fn Flag.reports(self, clash: Clash) -> Bool {
+  @problem == clash.problem and @team == clash.mark.team and @leg == clash.mark.at.leg
+}
+
 pub fn flagged_marks(clashes: [Clash]) -> List<Mark> {
   clashes.map(clash => clash.mark) + clashes.filter_map(clash => clash.other)
 }

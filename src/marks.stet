@@ -15,10 +15,14 @@ pub fn Mark.runner(self) -> Runner { Runner { team: @team, leg: @at.leg } }
 
 pub fn Mark.is_group_start(self) -> Bool { @at.meters == 0 }
 
-// Each team's marks go leg by leg.
+// Marks go a team at a time, along the course, and then by time.
+pub spec fn Mark.precedes(self, other: Mark) -> Bool {
+  (@team, @at.leg, @at.meters, @clock) < (other.team, other.at.leg, other.at.meters, other.clock)
+}
+
 pub spec fn is_in_order(marks: [Mark]) -> Bool {
-  every at in 1..marks.size {
-    marks[at - 1].team != marks[at].team or marks[at - 1].at.leg <= marks[at].at.leg
+  every later in 0..marks.size {
+    every earlier in 0..later { marks[earlier].precedes(marks[later]) }
   }
 }
 
@@ -38,7 +42,7 @@ pub spec fn Mark.is_from(self, lines: [Line]) -> Bool {
 // Returns the marks of the lines that stand, once each, a team at a time, in order along the
 // course.
 pub fn standing_marks(lines: [Line]) -> List<Mark> {
-  claim every mark in result { mark.is_from(lines) }
+  claim every mark: Mark { result.has(mark) == mark.is_from(lines) }
   claim is_in_order(result)
 
   var marks = List<Mark>()
@@ -88,4 +92,16 @@ fn add_marks(edit marks: List<Mark>, line: Line) {
       }
     }
   }
+}
+
+// Two sets of lines say the same, whatever their order, their repeats and what they struck out.
+pub spec fn say_the_same(lines: [Line], others: [Line]) -> Bool {
+  every mark: Mark { mark.is_from(lines) == mark.is_from(others) }
+}
+
+pub proof fn same_marks(lines: [Line], others: [Line]) {
+  require say_the_same(lines, others)
+  claim standing_marks(lines) == standing_marks(others)
+
+  same_members_sorted(standing_marks(lines), standing_marks(others), (a, b) => a.precedes(b))
 }

@@ -2,7 +2,7 @@
 
 import ./entry { Line }
 import ./flags { Flag, flags_for }
-import ./marks { standing_marks }
+import ./marks { Mark, is_in_order, standing_marks }
 import ./pace { Pace, pace_of }
 import ./race { Checkpoint, Race, Seconds }
 import ./ranking { Ranking, rank, ranks }
@@ -31,9 +31,19 @@ pub data LegResult {
 pub fn Results.of(race: Race, lines: [Line]) -> Results {
   proved require every line in lines { line.entry.fits(race) }
   claim result.timings.race == race and result.timings.is_from(lines)
+  claim result.is_of(race, standing_marks(lines))
 
   Reconciled { timings, clashes } = reconcile(race, standing_marks(lines))
   Results { timings, flagged: flags_for(clashes, lines) }
+}
+
+// Apart from the flags' line numbers, the results follow from the race and the marks alone.
+pub spec fn Results.is_of(self, race: Race, marks: [Mark]) -> Bool {
+  if not (is_in_order(marks) and every mark in marks { race.covers(mark.at) }) { return false }
+  reconciled = reconcile(race, marks)
+  identical(@timings, reconciled.timings)
+    and @flagged.size == reconciled.clashes.size
+    and every at, flag in @flagged { flag.reports(reconciled.clashes[at]) }
 }
 
 // Returns the impossible entries. Free the list with `ekiden_drop_FlagList`.
