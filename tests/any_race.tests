@@ -1,0 +1,175 @@
+// Races of all shapes, kept by careless timekeepers, against the model.
+
+import random
+import ../ekiden { Book }
+import ../src/entry { Entry }
+import ../src/race { Checkpoint, Cutoff, Leg, Race }
+import ../src/ranking { Ranking, Row }
+import ./helpers { group_start, passing }
+import ./model { Model }
+
+// A leg takes the least possible time plus a few of these, so that ties and near misses are common.
+const step = 50
+
+fn pick(edit rng: random.Rng, numbers: [Int]) -> Int { numbers[rng.below(numbers.size)] }
+
+// Where times are taken on a leg. At most paces, the first is a fraction of a second past a whole
+// one.
+fn spots(leg: Leg) -> List<Int> { [1004, leg.meters - 500, leg.meters] }
+
+fn least_clock(race: Race, leg: Int, meters: Int) -> Int {
+  (race.legs[..leg].sum(each => Int(each.meters)) + meters) * race.fastest_pace / 1000
+}
+
+fn random_entry(edit rng: random.Rng, race: Race) -> Entry {
+  leg = rng.below(race.legs.size)
+  team = rng.below(race.team_count)
+  slack = step * (leg + rng.below(4)) + pick(edit rng, [0, 0, 0, 0, 0, 0, 0, 0, -1, 1, -400, 2000])
+  if leg > 0 and rng.below(4) == 0 {
+    teams = List.filled_by(1 + rng.below(2), _ => rng.below(race.team_count))
+    return group_start(leg, i32(max(least_clock(race, leg, 0) + slack - step, 0)), teams)
+  }
+
+  meters = spots(race.legs[leg])[min(rng.below(5), 2)]
+  passing(team, leg, i32(meters), i32(max(least_clock(race, leg, meters) + slack, 0)))
+}
+
+// One team's whole race, with nothing missing, so that the later standings are often known too.
+fn enter_whole_race(edit rng: random.Rng, edit book: Book, team: Int) {
+  var clock = 0
+  for leg in 0..book.race.legs.size {
+    if leg > 0 and rng.below(4) == 0 {
+      clock -= step * rng.below(2)
+      _ = book.enter(group_start(leg, i32(clock), [team]))
+    }
+
+    meters = book.race.legs[leg].meters
+    clock += (meters * book.race.fastest_pace).ceil_div(1000) + step * rng.below(3)
+    _ = book.enter(passing(team, leg, meters, i32(clock)))
+  }
+}
+
+fn random_book(edit rng: random.Rng) -> Book {
+  legs =
+    List.filled_by(1 + rng.below(4), _ => Leg { meters: i32(pick(edit rng, [2000, 3333, 5000])) })
+  var book = Book.new(i32(1 + rng.below(4)), legs, i32(pick(edit rng, [60, 120, 199])))
+  for leg in 0..legs.size - 1 {
+    gap = step * rng.below(4)
+    cutoffs: List<Cutoff> = [
+      :no_cutoff,
+      :behind_leader(i32(gap)),
+      :at(i32(least_clock(book.race, leg + 1, 0) + step * leg + gap)),
+    ]
+    book.set_cutoff(leg, cutoffs[rng.below(3)])
+  }
+
+  is_well_kept = rng.below(2) == 0
+  if is_well_kept {
+    for team in 0..book.race.team_count { enter_whole_race(edit rng, edit book, team) }
+  }
+
+  for _ in 0..rng.below(if is_well_kept { 4 } else { 2 + 3 * legs.size * book.race.team_count }) {
+    line = book.enter(random_entry(edit rng, book.race))
+    match rng.below(10) {
+      0 => book.withdraw(line)
+      1 => _ = book.correct(line, random_entry(edit rng, book.race))
+      else => {}
+    }
+  }
+
+  book
+}
+
+// Each seed gives several books, since one seldom has the rarer mistakes.
+fn random_books(seed: u64) -> List<Book> {
+  var rng = random.new(seed)
+  List.filled_by(20, _ => random_book(edit rng))
+}
+
+fn model_of(book: Book) -> Model {
+  Model.new(book.race.team_count, book.race.legs, book.race.fastest_pace, book.history())
+}
+
+fn plain_ranking(model: Model, times: [Int?], earlier: [Int?]) -> Ranking {
+  rivals = model.teams().filter(team => times[team] is not none and earlier[team] is not none)
+  rows = model.teams().map(team => Row {
+    team,
+    seconds: times[team],
+    place: times[team].map(_ => 1 + count_ahead(team, model.teams(), times)),
+    places_gained: if rivals.has(team) {
+      count_ahead(team, rivals, earlier) - count_ahead(team, rivals, times)
+    } else {
+      none
+    },
+  })
+
+  Ranking { rows: rows.sorted_by(row => row.place else 99), is_complete: not times.has(none) }
+}
+
+fn count_ahead(team: Int, rivals: [Int], times: [Int?]) -> Int {
+  rivals.count(
+    rival => times[rival] is some(theirs) and times[team] is some(ours) and theirs < ours
+  )
+}
+
+test "the flags, legs and paces are the model's" (seed: u64) {
+  for book in random_books(seed) {
+    model = model_of(book)
+    results = book.results()
+    expect results.flags() == model.flags()
+    for team in model.teams() {
+      for leg, row in results.legs(team) {
+        expect row.start.map(clock => Int(clock)) == model.start(team, leg)
+        expect row.finish.map(clock => Int(clock)) == model.finish(team, leg)
+        expect row.total == model.total(team, leg, book.race.legs[leg].meters)
+        expect row.was_sent_off == model.was_sent_off(team, leg)
+        expect row.is_disputed == model.is_disputed(team, leg)
+        expect results.pace(team, leg) == model.pace(team, leg)
+      }
+    }
+  }
+}
+
+test "the road order and the standings are the model's, at every checkpoint" (seed: u64) {
+  for book in random_books(seed) {
+    model = model_of(book)
+    results = book.results()
+    legs = book.race.legs
+    for leg in 0..legs.size {
+      starts = model.teams().map(team => if leg == 0 { none } else { model.start(team, leg) })
+      before = model.teams()
+        .map(team => if leg == 0 { none } else { model.total(team, leg - 1, legs[leg - 1].meters) })
+      for meters in spots(legs[leg]) {
+        at = Checkpoint { leg, meters: i32(meters) }
+        clocks = model.teams().map(team => model.clock(team, leg, meters))
+        totals = model.teams().map(team => model.total(team, leg, meters))
+        expect results.road_order(at) == plain_ranking(model, clocks, starts)
+        expect results.standings(at) == plain_ranking(model, totals, before)
+      }
+    }
+  }
+}
+
+// This doesn't use the model, which could share a mistake in the rules.
+test "no two times that are shown need a runner who's too fast" (seed: u64) {
+  for book in random_books(seed) {
+    results = book.results()
+    for team in 0..book.race.team_count {
+      var shown: List<(Int, Int)> = [(0, 0)], leg_start = 0
+      for leg, row in results.legs(team) {
+        if row.was_sent_off { shown = [(leg_start, Int(row.start else 0))] }
+        for meters in spots(book.race.legs[leg]) {
+          rows = results.road_order(Checkpoint { leg, meters: i32(meters) }).rows
+          clock = rows.first_where(each => each.team == team)?.seconds else continue
+          for (from, since) in shown {
+            expect clock - since >= (leg_start + meters - from) * book.race.fastest_pace / 1000
+          }
+
+          shown.push((leg_start + meters, clock))
+        }
+
+        leg_start += book.race.legs[leg].meters
+      }
+    }
+  }
+}

@@ -1,0 +1,221 @@
+// A slow, plain time book, written from README.md and NOTES.md. It shares no code with the real
+// one.
+
+import ../src/entry { Line }
+import ../src/flags { Flag, Problem }
+import ../src/pace { Pace, Target }
+import ../src/race { Leg }
+
+// A group start is a time at 0 m.
+data Time { team: Int, leg: Int, meters: Int, clock: Int, line: Int }
+data Finding { problem: Problem, time: Time, other: Time? }
+
+pub type Model {
+  team_count: Int,
+  legs: List<Leg>,
+  fastest_pace: Int,
+  times: List<Time> = [],
+  findings: List<Finding> = [],
+}
+
+pub fn Model.new(team_count: Int, legs: [Leg], fastest_pace: Int, lines: [Line]) -> Model {
+  var model = Model { team_count, legs, fastest_pace }
+  for line, written in lines {
+    if written.state is not :stands { continue }
+    match written.entry {
+      :passing(it) => model.add(Time {
+        team: it.team,
+        leg: it.at.leg,
+        meters: it.at.meters,
+        clock: it.clock,
+        line,
+      })
+      :group_start(it) => {
+        for team in it.teams {
+          model.add(Time { team, leg: it.leg, meters: 0, clock: it.clock, line })
+        }
+      }
+    }
+  }
+
+  model.times.sort_by(time => (time.team, time.leg, time.meters, time.clock))
+  model.findings += model.times.filter_map(time => model.against_previous(time))
+  model.findings += model.times.filter_map(time => model.against_undisputed(time))
+  model.findings += model.times
+    .sorted_by(time => time.leg)
+    .filter_map(time => model.against_closing(time))
+  model
+}
+
+fn Model.add(edit self, time: Time) {
+  if not @times.any(other => Time { ..other, line: time.line } == time) { @times.push(time) }
+}
+
+// The team's times before this one, in order.
+fn Model.earlier(self, time: Time) -> List<Time> {
+  @times.filter(
+    other => other.team == time.team
+      and (other.leg, other.meters, other.clock) < (time.leg, time.meters, time.clock)
+  )
+}
+
+// The milliseconds that the fastest runner would take from the gun to this spot.
+fn Model.best_millis(self, time: Time) -> Int {
+  (@legs[..time.leg].sum(leg => Int(leg.meters)) + time.meters) * @fastest_pace
+}
+
+// A time that's on no line, and that nobody could have started before.
+fn gun(leg: Int) -> Time { Time { team: -1, leg, meters: 0, clock: 0, line: -1 } }
+
+fn Model.against(self, from: Time, time: Time) -> Finding? {
+  problem: Problem = if (from.leg, from.meters) == (time.leg, time.meters) {
+    :two_times
+  } else if time.meters == 0 {
+    if not (from.leg + 1 == time.leg and @is_arrival(from) and from.clock < time.clock) {
+      return none
+    }
+
+    :already_arrived
+  } else if time.clock < from.clock {
+    :out_of_order
+  } else if (time.clock - from.clock + 1) * 1000 <= @best_millis(time) - @best_millis(from) {
+    :too_fast
+  } else {
+    return none
+  }
+
+  Finding { problem, time, other: if from.line < 0 { none } else { from } }
+}
+
+fn Model.against_previous(self, time: Time) -> Finding? {
+  @against(@earlier(time).last() else gun(0), time)
+}
+
+fn Model.against_undisputed(self, time: Time) -> Finding? {
+  if time.meters == 0 or @is_disputed(time.team, time.leg) { return none }
+  first_leg = @earlier(time).last_where(other => other.meters == 0)?.leg else 0
+  sound = @earlier(time)
+    .filter(other => other.leg >= first_leg and not @is_disputed(other.team, other.leg))
+  by_slack = ([gun(first_leg)] + sound).sorted_by(other => other.clock * 1000 - @best_millis(other))
+  @against(try by_slack.last(), time)
+}
+
+fn Model.against_closing(self, time: Time) -> Finding? {
+  if not @is_arrival(time) or @is_disputed(time.team, time.leg) { return none }
+  if @was_sent_off(time.team, time.leg + 1) { return none }
+
+  starts = @times.filter(other => other.leg == time.leg + 1 and other.meters == 0)
+  sound = starts.filter(start => not @is_flagged_wave(start))
+  wave = (if sound.is_empty() { starts } else { sound }).max_by(start => start.clock)
+  cutoff = if sound.is_empty() { @cutoff(time.leg) } else { none }
+  if wave is some(start) and start.clock < time.clock and start.clock <= (cutoff else start.clock) {
+    return Finding { problem: :left_out_of_group_start, time, other: start }
+  }
+
+  if (try cutoff) < time.clock {
+    Finding { problem: :no_group_start, time, other: none }
+  } else {
+    none
+  }
+}
+
+fn Model.is_arrival(self, time: Time) -> Bool { time.meters == @legs[time.leg].meters }
+
+fn Model.is_flagged(self, time: Time) -> Bool {
+  @findings.any(finding => finding.time == time or finding.other == time)
+}
+
+fn Model.is_flagged_wave(self, time: Time) -> Bool {
+  time.meters == 0
+    and @times.any(
+      other => (other.leg, other.meters, other.clock) == (time.leg, 0, time.clock)
+        and @is_flagged(other)
+    )
+}
+
+fn Model.times_of(self, team: Int, leg: Int) -> List<Time> {
+  @times.filter(time => time.team == team and time.leg == leg)
+}
+
+pub fn Model.flags(self) -> List<Flag> {
+  @findings.map(finding => Flag {
+    problem: finding.problem,
+    team: finding.time.team,
+    leg: finding.time.leg,
+    line: finding.time.line,
+    other_line: finding.other?.line,
+  })
+}
+
+pub fn Model.is_disputed(self, team: Int, leg: Int) -> Bool {
+  @times_of(team, leg).any(time => @is_flagged(time) or @is_flagged_wave(time))
+}
+
+pub fn Model.was_sent_off(self, team: Int, leg: Int) -> Bool {
+  @times_of(team, leg).any(time => time.meters == 0)
+}
+
+pub fn Model.clock(self, team: Int, leg: Int, meters: Int) -> Int? {
+  if @is_disputed(team, leg) { return none }
+  @times_of(team, leg).first_where(time => time.meters == meters)?.clock
+}
+
+pub fn Model.finish(self, team: Int, leg: Int) -> Int? { @clock(team, leg, @legs[leg].meters) }
+
+pub fn Model.start(self, team: Int, leg: Int) -> Int? {
+  if leg == 0 { return 0 }
+  if @was_sent_off(team, leg) { @clock(team, leg, 0) } else { @finish(team, leg - 1) }
+}
+
+// The team's running time up to a spot.
+pub fn Model.total(self, team: Int, leg: Int, meters: Int) -> Int? {
+  var total = (try @clock(team, leg, meters)) - (try @start(team, leg))
+  for earlier in 0..leg {
+    total += (try @finish(team, earlier)) - (try @start(team, earlier))
+  }
+
+  total
+}
+
+fn Model.cutoff(self, leg: Int) -> Int? {
+  match @legs[leg].cutoff {
+    :no_cutoff => none
+    :at(clock) => Int(clock)
+    :behind_leader(gap) => (try @teams().filter_map(team => @finish(team, leg)).min()) + gap
+  }
+}
+
+pub fn Model.teams(self) -> List<Int> { List.filled_by(@team_count, team => team) }
+
+fn Model.is_in_untimed(self, team: Int, leg: Int) -> Bool {
+  @finish(team, leg) is none
+    and @times.any(
+      time => time.team == team and (time.leg > leg or (time.leg == leg and @is_arrival(time)))
+    )
+}
+
+pub fn Model.pace(self, team: Int, leg: Int) -> Pace {
+  if leg == @legs.size - 1 { return :no_cutoff }
+  if @was_sent_off(team, leg + 1) {
+    return if @start(team, leg + 1) is none { :unknown } else { :sent_off }
+  }
+
+  if @finish(team, leg) is not none { return :handed_over }
+  if @legs[leg].cutoff is :no_cutoff { return :no_cutoff }
+  rivals = if @legs[leg].cutoff is :at(_) { [team] } else { @teams() }
+  if rivals.any(rival => @is_in_untimed(rival, leg)) or @is_disputed(team, leg) { return :unknown }
+  if @teams().any(rival => @was_sent_off(rival, leg + 1)) { return :unknown }
+
+  cutoff = @cutoff(leg) else return :unknown
+  furthest = @times_of(team, leg).last()
+  clock = (furthest?.clock else @start(team, leg)) else return :unknown
+  meters_left = @legs[leg].meters - (furthest?.meters else 0)
+  seconds_left = cutoff - clock - 1
+  seconds_per_km = if seconds_left < 0 { 0 } else { seconds_left * 1000 / meters_left }
+  target = Target { cutoff, meters_left: i32(meters_left), seconds_left, seconds_per_km }
+  if meters_left * @fastest_pace <= seconds_left * 1000 {
+    :needed(target)
+  } else {
+    :out_of_reach(target)
+  }
+}
