@@ -87,6 +87,7 @@ export fn Book.history(self) -> List<Line> { @lines }
 export fn Book.results(self) -> Results {
   claim result.timings.race == @race and result.timings.is_from(@lines)
   claim result.is_of(@race, standing_marks(@lines))
+  claim result.heeds_flags(@lines)
 
   Results.of(@race, @lines)
 }

@@ -1,7 +1,8 @@
 // Claims that take more than one call to state.
 
 import ./ekiden { Book }
-import ./src/marks { same_marks, say_the_same }
+import ./src/flags { Flag }
+import ./src/marks { Mark, same_marks, say_the_same }
 import ./src/race { Checkpoint }
 import ./src/results { Results }
 
@@ -44,4 +45,35 @@ pub proof fn history_is_ignored(book: Book, other: Book) {
 
   same_marks(book.lines, other.lines)
   prove identical(book.results().timings, other.results().timings)
+}
+
+// Every runner on a flagged line is shown as disputed.
+pub proof fn flagged_line_is_set_aside(book: Book, flag: Flag, line: Int, mark: Mark) {
+  require book.results().flags().has(flag) and flag.names(line)
+  require 0 <= line < book.lines.size and mark.is_on(book.lines[line])
+
+  claim book.results().legs(mark.team)[mark.at.leg].is_disputed
+}
+
+// Nothing is shown that would need one of a disputed runner's times.
+pub proof fn disputed_runner_has_no_result(results: Results, team: Int, leg: Int) {
+  require 0 <= team < results.timings.race.team_count and 0 <= leg < results.timings.race.legs.size
+  require results.legs(team)[leg].is_disputed
+
+  spec rows = results.legs(team)
+  claim rows[leg].finish is none and rows[leg].seconds is none
+  claim if leg > 0 and rows[leg].was_sent_off { rows[leg].start is none }
+  claim every later in leg..rows.size { rows[later].total is none }
+  claim results.pace(team, leg) is :unknown | :no_cutoff | :sent_off
+  claim every at: Checkpoint {
+    if results.timings.race.has(at) and at.leg == leg {
+      every row in results.road_order(at).rows { row.team != team or row.is_unknown() }
+    }
+  }
+
+  claim every at: Checkpoint {
+    if results.timings.race.has(at) and at.leg >= leg {
+      every row in results.standings(at).rows { row.team != team or row.is_unknown() }
+    }
+  }
 }

@@ -30,7 +30,26 @@ pub spec fn Flag.reports(self, clash: Clash) -> Bool {
   @problem == clash.problem and @team == clash.mark.team and @leg == clash.mark.at.leg
 }
 
+pub spec fn Flag.names(self, line: Int) -> Bool { @line == line or @other_line == line }
+
+// The flag's lines stand, and have the clash's marks.
+pub spec fn Flag.cites(self, clash: Clash, lines: [Line]) -> Bool {
+  0 <= @line < lines.size
+    and clash.mark.is_on(lines[@line])
+    and if clash.other is some(other) {
+      @other_line is some(number) and 0 <= number < lines.size and other.is_on(lines[number])
+    } else {
+      @other_line is none
+    }
+}
+
+pub spec fn is_flagged(mark: Mark, clashes: [Clash]) -> Bool {
+  any clash in clashes { clash.mark == mark or clash.other == mark }
+}
+
 pub fn flagged_marks(clashes: [Clash]) -> List<Mark> {
+  claim every mark: Mark { result.has(mark) == is_flagged(mark, clashes) }
+
   clashes.map(clash => clash.mark) + clashes.filter_map(clash => clash.other)
 }
 
@@ -39,6 +58,9 @@ pub fn flags_for(clashes: [Clash], lines: [Line]) -> List<Flag> {
   proved require every clash in clashes {
     clash.mark.is_from(lines) and if clash.other is some(other) { other.is_from(lines) }
   }
+
+  claim result.size == clashes.size
+  claim every at, flag in result { flag.reports(clashes[at]) and flag.cites(clashes[at], lines) }
 
   numbers = first_lines(lines, Set.of(flagged_marks(clashes)))
   clashes.map(clash => Flag {

@@ -11,6 +11,10 @@ pub data Row {
   places_gained: Int?,
 }
 
+pub spec fn Row.is_unknown(self) -> Bool {
+  @seconds is none and @place is none and @places_gained is none
+}
+
 pub data Ranking {
   // Every team, by place and then by number. Teams without a place come last.
   rows: List<Row>,

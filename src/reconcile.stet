@@ -2,7 +2,7 @@
 
 import ./exchange { late_handovers }
 import ./flags { Clash, clashes_along_course, clashes_further_back }
-import ./marks { Mark, is_in_order }
+import ./marks { Mark, Runner, is_in_order }
 import ./race { Race }
 import ./timings { Timings }
 
@@ -13,6 +13,11 @@ pub fn reconcile(race: Race, marks: [Mark]) -> Reconciled {
   proved require is_in_order(marks) and every mark in marks { race.covers(mark.at) }
   claim result.timings.race == race and result.timings.holds(marks)
   claim every clash in result.clashes { clash.is_among(marks) }
+
+  // A runner's times are set aside just when a clash is about them.
+  claim every runner: Runner {
+    result.timings.disputed.has(runner) == result.timings.is_in_doubt(runner, result.clashes)
+  }
 
   var timings = Timings.of(race, marks)
   neighbors = clashes_along_course(race, marks)

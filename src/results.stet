@@ -32,6 +32,7 @@ pub fn Results.of(race: Race, lines: [Line]) -> Results {
   proved require every line in lines { line.entry.fits(race) }
   claim result.timings.race == race and result.timings.is_from(lines)
   claim result.is_of(race, standing_marks(lines))
+  claim result.heeds_flags(lines)
 
   Reconciled { timings, clashes } = reconcile(race, standing_marks(lines))
   Results { timings, flagged: flags_for(clashes, lines) }
@@ -44,6 +45,19 @@ pub spec fn Results.is_of(self, race: Race, marks: [Mark]) -> Bool {
   identical(@timings, reconciled.timings)
     and @flagged.size == reconciled.clashes.size
     and every at, flag in @flagged { flag.reports(reconciled.clashes[at]) }
+}
+
+// Every flag names lines that stand, and all the runners on those lines are disputed.
+pub spec fn Results.heeds_flags(self, lines: [Line]) -> Bool {
+  every flag in @flagged {
+    every number: Int {
+      if flag.names(number) {
+        0 <= number < lines.size and lines[number].state is :stands and every mark: Mark {
+          if mark.is_on(lines[number]) { @timings.is_disputed(mark.team, mark.at.leg) }
+        }
+      }
+    }
+  }
 }
 
 // Returns the impossible entries. Free the list with `ekiden_drop_FlagList`.
@@ -62,6 +76,13 @@ export fn Results.legs(self, team: Int) -> List<LegResult> fails Refusal {
   claim if succeeds {
     every leg, row in result {
       is_total_of(row.total, result.map(each => each.seconds)[..leg + 1])
+    }
+  }
+
+  claim if succeeds {
+    every leg, row in result {
+      row.was_sent_off == @timings.was_sent_off(team, leg)
+        and row.is_disputed == @timings.is_disputed(team, leg)
     }
   }
 
@@ -101,6 +122,9 @@ export fn Results.standings(self, at: Checkpoint) -> Ranking fails Refusal {
   claim succeeds == @timings.race.has(at)
   claim if succeeds { ranks(result, @true_times(at)) }
   claim if succeeds { result.rows.size == @timings.race.team_count }
+  claim if succeeds {
+    every row in result.rows { row.seconds == @timings.true_time(row.team, at) }
+  }
 
   race = @timings.race
   race.check_checkpoint(at)

@@ -21,7 +21,7 @@ pub type Timings {
 pub fn Timings.of(race: Race, marks: [Mark]) -> Timings {
   proved require every mark in marks { race.covers(mark.at) }
   claim result.race == race
-  claim result.holds(marks)
+  claim result.holds(marks) and result.disputed.is_empty()
 
   Timings {
     race,
@@ -40,16 +40,58 @@ pub spec fn Timings.holds(self, marks: [Mark]) -> Bool {
   every mark: Mark { @has(mark) == marks.has(mark) }
 }
 
+// The mark is one of the runner's own, or is a group start that the runner left in too.
+pub spec fn Timings.concerns(self, mark: Mark, runner: Runner) -> Bool {
+  mark.at.leg == runner.leg
+    and (mark.team == runner.team
+      or (mark.at.meters == 0 and @has(Mark { ..mark, team: runner.team })))
+}
+
+pub spec fn Timings.is_in_doubt(self, runner: Runner, clashes: [Clash]) -> Bool {
+  any clash in clashes {
+    @concerns(clash.mark, runner) or (clash.other is some(other) and @concerns(other, runner))
+  }
+}
+
 // Nothing says which of two clashing lines is wrong, or whether the runner's other times share the
 // mistake. So all of them are set aside, and a flagged group start is set aside for everyone in it.
 pub fn Timings.set_aside(edit self, clashes: [Clash]) {
+  claim @race == old @race and identical(@marks, old @marks)
+  claim every runner: Runner {
+    @disputed.has(runner) == ((old @disputed).has(runner) or @is_in_doubt(runner, clashes))
+  }
+
   flagged = flagged_marks(clashes)
   @disputed.extend(flagged.map(mark => mark.runner()))
 
   group_starts = flagged.filter(mark => mark.is_group_start())
-  @flagged_starts.extend(group_starts.map(mark => (mark.at, mark.clock)))
+  waves = Set.of(group_starts.map(mark => (mark.at, mark.clock)))
+  @flagged_starts.add_all(waves)
+  prove every at: Checkpoint, clock: Seconds {
+    waves.has((at, clock))
+      == (at.meters == 0 and any mark in flagged { mark.at == at and mark.clock == clock })
+  }
+
+  spec named = @disputed
+  prove every runner: Runner {
+    named.has(runner)
+      == ((old @disputed).has(runner) or any mark in flagged { mark.runner() == runner })
+  }
+
   for runner, marks in @marks {
-    if marks.any(mark => @is_flagged_start(mark)) { @disputed.add(runner) }
+    if marks.any(mark => waves.has((mark.at, mark.clock))) { @disputed.add(runner) }
+  }
+
+  prove every runner: Runner {
+    @disputed.has(runner)
+      == (named.has(runner)
+        or (@marks.get(runner) is some(group)
+          and any mark in group { waves.has((mark.at, mark.clock)) }))
+  }
+
+  prove every runner: Runner {
+    @disputed.has(runner)
+      == ((old @disputed).has(runner) or any mark in flagged { @concerns(mark, runner) })
   }
 }
 
@@ -157,9 +199,11 @@ pub fn Timings.leg_times(self, team: Int, count: Int) -> List<Int?> {
 pub fn Timings.true_time(self, team: Int, at: Checkpoint) -> Int? {
   require 0 <= at.leg < @race.legs.size
   claim if at == @race.end_of(at.leg) { is_total_of(result, @leg_times(team, at.leg + 1)) }
+  claim every leg in 0..=at.leg { result is none or not @is_disputed(team, leg) }
 
   times = @leg_times(team, at.leg) + [@time_into_leg(team, at)]
   prove if at == @race.end_of(at.leg) { times == @leg_times(team, at.leg + 1) }
+  prove every leg in 0..=at.leg { times[leg] is none or not @is_disputed(team, leg) }
   total_of(times)
 }
 
