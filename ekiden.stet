@@ -4,7 +4,7 @@
 must not panic
 
 import ./src/entry { Entry, Line, LineState }
-import ./src/marks { say_the_same, standing_marks }
+import ./src/marks { Mark, say_the_same, standing_marks }
 import ./src/race { Cutoff, Leg, Race, SecondsPerKm }
 import ./src/refusal { Refusal }
 import ./src/results { Results }
@@ -87,7 +87,9 @@ export fn Book.history(self) -> List<Line> { @lines }
 export fn Book.results(self) -> Results {
   claim result.timings.race == @race and result.timings.is_from(@lines)
   claim result.is_of(@race, standing_marks(@lines))
-  claim result.heeds_flags(@lines)
+  claim result.heeds_flags(@lines) and result.disputes_only_for_flags(@lines)
+  claim result.timings.uses_all()
+    and every mark: Mark { result.timings.has(mark) == mark.is_from(@lines) }
 
   Results.of(@race, @lines)
 }

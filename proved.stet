@@ -77,3 +77,49 @@ pub proof fn disputed_runner_has_no_result(results: Results, team: Int, leg: Int
     }
   }
 }
+
+// A time that's on a standing line is shown just as it was entered, unless its runner is disputed.
+pub proof fn entered_time_is_used(book: Book, mark: Mark) {
+  require mark.is_from(book.lines)
+
+  spec row = book.results().legs(mark.team)[mark.at.leg]
+  claim if mark.at.meters == 0 {
+    row.was_sent_off and (row.is_disputed or row.start == mark.clock)
+  }
+
+  claim if mark.at.meters == book.race.legs[mark.at.leg].meters {
+    row.is_disputed or row.finish == mark.clock
+  }
+
+  claim if mark.at.meters > 0 and not row.is_disputed {
+    every seen in book.results().road_order(mark.at).rows {
+      seen.team != mark.team or seen.seconds == Int(mark.clock)
+    }
+  }
+}
+
+// A runner is shown as sent off only if a standing line says so, and as disputed only if a flag
+// names one of their lines, or a group start that they left in.
+pub proof fn nothing_is_set_aside_without_a_flag(book: Book, team: Int, leg: Int) {
+  require 0 <= team < book.race.team_count and 0 <= leg < book.race.legs.size
+
+  spec row = book.results().legs(team)[leg]
+  claim if row.was_sent_off {
+    any start: Mark {
+      start.is_from(book.lines) and start.team == team and start.at == Checkpoint { leg, meters: 0 }
+    }
+  }
+
+  claim if row.is_disputed {
+    any flag in book.results().flags() {
+      any line in 0..book.lines.size {
+        flag.names(line) and any mark: Mark {
+          mark.is_on(book.lines[line])
+            and mark.at.leg == leg
+            and (mark.team == team
+              or (mark.at.meters == 0 and Mark { ..mark, team }.is_from(book.lines)))
+        }
+      }
+    }
+  }
+}

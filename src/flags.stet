@@ -76,6 +76,11 @@ pub fn flags_for(clashes: [Clash], lines: [Line]) -> List<Flag> {
 pub fn clashes_along_course(race: Race, marks: [Mark]) -> List<Clash> {
   proved require is_in_order(marks) and every mark in marks { race.covers(mark.at) }
   claim every clash in result { clash.is_among(marks) }
+  claim every at in 1..marks.size {
+    if marks[at - 1].team == marks[at].team and marks[at - 1].at == marks[at].at {
+      is_flagged(marks[at], result)
+    }
+  }
 
   var clashes = List<Clash>()
   for index, mark in marks {

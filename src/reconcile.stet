@@ -12,6 +12,7 @@ pub data Reconciled { timings: Timings, clashes: List<Clash> }
 pub fn reconcile(race: Race, marks: [Mark]) -> Reconciled {
   proved require is_in_order(marks) and every mark in marks { race.covers(mark.at) }
   claim result.timings.race == race and result.timings.holds(marks)
+  claim result.timings.uses_all()
   claim every clash in result.clashes { clash.is_among(marks) }
 
   // A runner's times are set aside just when a clash is about them.
@@ -29,5 +30,15 @@ pub fn reconcile(race: Race, marks: [Mark]) -> Reconciled {
   // This comes last so that a leader's impossible time doesn't make everyone else late.
   late = late_handovers(timings)
   timings.set_aside(late)
+  prove every later in 0..marks.size {
+    every earlier in 0..later {
+      if marks[earlier].team == marks[later].team and marks[earlier].at == marks[later].at {
+        timings.disputed.has(marks[later].runner())
+      }
+    }
+  } by {
+    prove marks[later - 1].team == marks[later].team and marks[later - 1].at == marks[later].at
+  }
+
   Reconciled { timings, clashes: neighbors + distant + late }
 }

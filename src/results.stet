@@ -32,7 +32,9 @@ pub fn Results.of(race: Race, lines: [Line]) -> Results {
   proved require every line in lines { line.entry.fits(race) }
   claim result.timings.race == race and result.timings.is_from(lines)
   claim result.is_of(race, standing_marks(lines))
-  claim result.heeds_flags(lines)
+  claim result.heeds_flags(lines) and result.disputes_only_for_flags(lines)
+  claim result.timings.uses_all()
+    and every mark: Mark { result.timings.has(mark) == mark.is_from(lines) }
 
   Reconciled { timings, clashes } = reconcile(race, standing_marks(lines))
   Results { timings, flagged: flags_for(clashes, lines) }
@@ -54,6 +56,19 @@ pub spec fn Results.heeds_flags(self, lines: [Line]) -> Bool {
       if flag.names(number) {
         0 <= number < lines.size and lines[number].state is :stands and every mark: Mark {
           if mark.is_on(lines[number]) { @timings.is_disputed(mark.team, mark.at.leg) }
+        }
+      }
+    }
+  }
+}
+
+// A disputed runner is on a flagged line, or left in a group start that is.
+pub spec fn Results.disputes_only_for_flags(self, lines: [Line]) -> Bool {
+  every runner in @timings.disputed {
+    any flag in @flagged {
+      any number in 0..lines.size {
+        flag.names(number) and any mark: Mark {
+          mark.is_on(lines[number]) and @timings.concerns(mark, runner)
         }
       }
     }

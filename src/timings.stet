@@ -40,6 +40,15 @@ pub spec fn Timings.holds(self, marks: [Mark]) -> Bool {
   every mark: Mark { @has(mark) == marks.has(mark) }
 }
 
+// Every mark is used, unless its runner is disputed.
+pub spec fn Timings.uses_all(self) -> Bool {
+  every mark: Mark {
+    if @has(mark) and not @is_disputed(mark.team, mark.at.leg) {
+      @clock_at(mark.team, mark.at) == mark.clock
+    }
+  }
+}
+
 // The mark is one of the runner's own, or is a group start that the runner left in too.
 pub spec fn Timings.concerns(self, mark: Mark, runner: Runner) -> Bool {
   mark.at.leg == runner.leg
