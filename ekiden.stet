@@ -88,6 +88,7 @@ export fn Book.results(self) -> Results {
   claim result.timings.race == @race and result.timings.is_from(@lines)
   claim result.is_of(@race, standing_marks(@lines))
   claim result.heeds_flags(@lines) and result.disputes_only_for_flags(@lines)
+  claim result.flags_have_cause(@lines, standing_marks(@lines))
   claim result.timings.uses_all()
     and every mark: Mark { result.timings.has(mark) == mark.is_from(@lines) }
 

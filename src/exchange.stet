@@ -2,12 +2,24 @@
 
 import ./flags { Clash }
 import ./marks { Mark }
+import ./possible { is_late }
 import ./race { start_of }
 import ./timings { Timings }
 
 // Returns the cutoff on the race clock, going by the arrivals that are known.
 pub fn cutoff_clock(timings: Timings, leg: Int) -> Int? {
   require 0 <= leg < timings.race.legs.size
+  claim if result is some(clock) {
+    is_cutoff(timings, leg, clock)
+  } else {
+    match timings.race.legs[leg].cutoff {
+      :no_cutoff => true
+      :at(_) => false
+      :behind_leader(_) => every team in 0..timings.race.team_count {
+        timings.finish(team, leg) is none
+      }
+    }
+  }
 
   match timings.race.legs[leg].cutoff {
     :no_cutoff => none
@@ -58,6 +70,8 @@ pub fn late_handovers(timings: Timings) -> List<Clash> {
     timings.has(clash.mark) and if clash.other is some(other) { timings.has(other) }
   }
 
+  claim every clash in result { is_late(clash, timings) }
+
   var clashes = List<Clash>()
   for leg in 0..timings.race.legs.size - 1 {
     closing = closing_of(timings, leg) else continue
@@ -79,4 +93,19 @@ pub fn late_handovers(timings: Timings) -> List<Clash> {
   }
 
   clashes
+}
+
+// The clock is the leg's fixed cutoff, or is its gap behind the first arrival that's known.
+pub spec fn is_cutoff(timings: Timings, leg: Int, clock: Int) -> Bool {
+  if not 0 <= leg < timings.race.legs.size { return false }
+  match timings.race.legs[leg].cutoff {
+    :no_cutoff => false
+    :at(fixed) => clock == fixed
+    :behind_leader(gap) => (any team in 0..timings.race.team_count {
+      timings.finish(team, leg) is some(first) and clock == first + gap
+    })
+      and every team in 0..timings.race.team_count {
+        if timings.finish(team, leg) is some(arrival) { clock <= arrival + gap }
+      }
+  }
 }

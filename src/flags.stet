@@ -2,6 +2,7 @@
 
 import ./entry { Line }
 import ./marks { Mark, Runner, first_lines, is_in_order }
+import ./possible { is_impossible }
 import ./race { Checkpoint, Race, Seconds, start_of }
 
 pub table Problem         | wording: Str {
@@ -74,8 +75,8 @@ pub fn flags_for(clashes: [Clash], lines: [Line]) -> List<Flag> {
 
 // Compares each mark with the same team's previous one. `marks` is in `standing_marks` order.
 pub fn clashes_along_course(race: Race, marks: [Mark]) -> List<Clash> {
-  proved require is_in_order(marks) and every mark in marks { race.covers(mark.at) }
-  claim every clash in result { clash.is_among(marks) }
+  proved require is_in_order(marks) and every mark in marks { mark.fits(race) }
+  claim every clash in result { clash.is_among(marks) and is_impossible(clash, race, marks) }
   claim every at in 1..marks.size {
     if marks[at - 1].team == marks[at].team and marks[at - 1].at == marks[at].at {
       is_flagged(marks[at], result)
@@ -107,12 +108,26 @@ data Anchor { at: Checkpoint, clock: Seconds = 0, mark: Mark? = none }
 // if the mark before is itself wrong, or if the second that each step is allowed for rounding adds
 // up. `marks` is in `standing_marks` order.
 pub fn clashes_further_back(race: Race, marks: [Mark], disputed: Set<Runner>) -> List<Clash> {
-  proved require is_in_order(marks) and every mark in marks { race.covers(mark.at) }
-  claim every clash in result { clash.is_among(marks) }
+  proved require is_in_order(marks) and every mark in marks { mark.fits(race) }
+  claim every clash in result { clash.is_among(marks) and is_impossible(clash, race, marks) }
 
   var clashes = List<Clash>(), anchor = Anchor { at: start_of(0) }
   for index, mark in marks {
     invariant race.covers(anchor.at) and (index == 0 or anchor.at.leg <= marks[index - 1].at.leg)
+    invariant if anchor.mark is some(last) {
+      marks[..index].has(last)
+        and last.at == anchor.at
+        and last.clock == anchor.clock
+        and last.team == marks[index - 1].team
+    } else {
+      anchor.at.meters == 0 and anchor.clock == 0
+    }
+
+    invariant index == 0 or every earlier in marks[..index] {
+      not (earlier.team == marks[index - 1].team
+        and earlier.at.meters == 0
+        and earlier.at.leg > anchor.at.leg)
+    }
 
     if index > 0 and marks[index - 1].team != mark.team { anchor = Anchor { at: start_of(0) } }
     here = Anchor { at: mark.at, clock: mark.clock, mark }

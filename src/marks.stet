@@ -2,7 +2,7 @@
 // it.
 
 import ./entry { Line }
-import ./race { Checkpoint, Seconds, start_of }
+import ./race { Checkpoint, Race, Seconds, start_of }
 
 // A team's runner was at a spot at a time. It doesn't say on which line, so that no result can
 // depend on when an entry was made, or on what was struck out before it.
@@ -14,6 +14,11 @@ pub data Runner { team: Int, leg: Int }
 pub fn Mark.runner(self) -> Runner { Runner { team: @team, leg: @at.leg } }
 
 pub fn Mark.is_group_start(self) -> Bool { @at.meters == 0 }
+
+// There's such a team and such a spot, and nobody is sent off on the first leg.
+pub spec fn Mark.fits(self, race: Race) -> Bool {
+  0 <= @team < race.team_count and race.covers(@at) and @at != start_of(0) and @clock >= 0
+}
 
 // Marks go a team at a time, along the course, and then by time.
 pub spec fn Mark.precedes(self, other: Mark) -> Bool {

@@ -88,6 +88,13 @@ pub fn Race.end_of(self, leg: Int) -> Checkpoint {
   Checkpoint { leg, meters: @legs[leg].meters }
 }
 
+// When the fastest possible team would reach a spot, in milliseconds from the gun.
+pub spec fn Race.best_millis(self, at: Checkpoint) -> Int {
+  opaque
+  if not 0 <= at.leg < @legs.size { return 0 }
+  (@legs[..at.leg].sum(leg => leg.meters) + at.meters) * @fastest_pace
+}
+
 // The least that the clock can advance while a team goes between two spots. It's rounded down,
 // since the clock drops fractions of a second.
 pub fn Race.least_seconds(self, from: Checkpoint, to: Checkpoint) -> i128 {
@@ -99,6 +106,7 @@ pub fn Race.least_seconds(self, from: Checkpoint, to: Checkpoint) -> i128 {
 // How long the fastest possible runner takes between two spots, in milliseconds.
 pub fn Race.least_millis(self, from: Checkpoint, to: Checkpoint) -> i128 {
   require 0 <= from.leg <= to.leg < @legs.size
+  claim result == @best_millis(to) - @best_millis(from)
 
   meters = @legs[from.leg..to.leg].sum(leg => i128(leg.meters)) + to.meters - from.meters
   meters * @fastest_pace

@@ -3,6 +3,7 @@
 import ./exchange { late_handovers }
 import ./flags { Clash, clashes_along_course, clashes_further_back }
 import ./marks { Mark, Runner, is_in_order }
+import ./possible { is_impossible, is_late }
 import ./race { Race }
 import ./timings { Timings }
 
@@ -10,10 +11,15 @@ pub data Reconciled { timings: Timings, clashes: List<Clash> }
 
 // `marks` is in `standing_marks` order.
 pub fn reconcile(race: Race, marks: [Mark]) -> Reconciled {
-  proved require is_in_order(marks) and every mark in marks { race.covers(mark.at) }
+  proved require is_in_order(marks) and every mark in marks { mark.fits(race) }
   claim result.timings.race == race and result.timings.holds(marks)
   claim result.timings.uses_all()
   claim every clash in result.clashes { clash.is_among(marks) }
+
+  // Nothing is flagged without cause.
+  claim every clash in result.clashes {
+    is_impossible(clash, race, marks) or is_late(clash, result.timings)
+  }
 
   // A runner's times are set aside just when a clash is about them.
   claim every runner: Runner {

@@ -1,9 +1,10 @@
 // What a book's entries add up to.
 
 import ./entry { Line }
-import ./flags { Flag, flags_for }
+import ./flags { Clash, Flag, flags_for }
 import ./marks { Mark, is_in_order, standing_marks }
 import ./pace { Pace, pace_of }
+import ./possible { is_impossible, is_late }
 import ./race { Checkpoint, Race, Seconds }
 import ./ranking { Ranking, rank, ranks }
 import ./reconcile { Reconciled, reconcile }
@@ -33,6 +34,7 @@ pub fn Results.of(race: Race, lines: [Line]) -> Results {
   claim result.timings.race == race and result.timings.is_from(lines)
   claim result.is_of(race, standing_marks(lines))
   claim result.heeds_flags(lines) and result.disputes_only_for_flags(lines)
+  claim result.flags_have_cause(lines, standing_marks(lines))
   claim result.timings.uses_all()
     and every mark: Mark { result.timings.has(mark) == mark.is_from(lines) }
 
@@ -42,7 +44,7 @@ pub fn Results.of(race: Race, lines: [Line]) -> Results {
 
 // Apart from the flags' line numbers, the results follow from the race and the marks alone.
 pub spec fn Results.is_of(self, race: Race, marks: [Mark]) -> Bool {
-  if not (is_in_order(marks) and every mark in marks { race.covers(mark.at) }) { return false }
+  if not (is_in_order(marks) and every mark in marks { mark.fits(race) }) { return false }
   reconciled = reconcile(race, marks)
   identical(@timings, reconciled.timings)
     and @flagged.size == reconciled.clashes.size
@@ -58,6 +60,17 @@ pub spec fn Results.heeds_flags(self, lines: [Line]) -> Bool {
           if mark.is_on(lines[number]) { @timings.is_disputed(mark.team, mark.at.leg) }
         }
       }
+    }
+  }
+}
+
+// What each flag says is true of the lines that it names.
+pub spec fn Results.flags_have_cause(self, lines: [Line], marks: [Mark]) -> Bool {
+  every flag in @flagged {
+    any clash: Clash {
+      flag.reports(clash)
+        and flag.cites(clash, lines)
+        and (is_impossible(clash, @timings.race, marks) or is_late(clash, @timings))
     }
   }
 }

@@ -14,12 +14,12 @@ pub type Timings {
   flagged_starts: Set<(Checkpoint, Seconds)>,
 }
   claim every runner, group in @marks {
-    every mark in group { mark.runner() == runner and @race.covers(mark.at) }
+    every mark in group { mark.runner() == runner and mark.fits(@race) }
   }
 
 // `marks` is in `standing_marks` order.
 pub fn Timings.of(race: Race, marks: [Mark]) -> Timings {
-  proved require every mark in marks { race.covers(mark.at) }
+  proved require every mark in marks { mark.fits(race) }
   claim result.race == race
   claim result.holds(marks) and result.disputed.is_empty()
 

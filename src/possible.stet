@@ -1,0 +1,68 @@
+// What can't be true of a race, for claims to hold the flags to. None of this runs.
+
+import ./flags { Clash }
+import ./marks { Mark }
+import ./race { Checkpoint, Race, start_of }
+import ./timings { Timings }
+
+// The team's runners went from one spot to the other with no group start on the way.
+pub spec fn ran_through(marks: [Mark], team: Int, from: Checkpoint, to: Checkpoint) -> Bool {
+  (from.leg, from.meters) < (to.leg, to.meters) and every mark in marks {
+    not (mark.team == team and mark.at.meters == 0 and from.leg < mark.at.leg <= to.leg)
+  }
+}
+
+// Even with the second that the clock may have dropped, it would take more than the fastest pace.
+pub spec fn is_too_fast(race: Race, from: Checkpoint, clock: Int, mark: Mark) -> Bool {
+  (mark.clock + 1 - clock) * 1000 <= race.best_millis(mark.at) - race.best_millis(from)
+}
+
+// The clash's marks can't both be true, for the reason that it gives.
+pub spec fn is_impossible(clash: Clash, race: Race, marks: [Mark]) -> Bool {
+  mark = clash.mark
+  if clash.other is some(other) {
+    other.team == mark.team and match clash.problem {
+      :two_times => other.at == mark.at and other.clock != mark.clock
+      :out_of_order => ran_through(marks, mark.team, other.at, mark.at) and mark.clock < other.clock
+      :too_fast => ran_through(marks, mark.team, other.at, mark.at)
+        and is_too_fast(race, other.at, other.clock, mark)
+      :already_arrived => is_arrival(race, other)
+        and mark.at == start_of(other.at.leg + 1)
+        and other.clock < mark.clock
+      :left_out_of_group_start | :no_group_start => false
+    }
+  } else {
+    // Nobody starts a leg before the gun.
+    clash.problem is :too_fast and any leg in 0..race.legs.size {
+      ran_through(marks, mark.team, start_of(leg), mark.at)
+        and is_too_fast(race, start_of(leg), 0, mark)
+    }
+  }
+}
+
+// The team came in after the clash's group start, or after the cutoff, and wasn't sent off.
+pub spec fn is_late(clash: Clash, timings: Timings) -> Bool {
+  mark = clash.mark
+  is_arrival(timings.race, mark)
+    and not (any start: Mark {
+      timings.has(start) and start.team == mark.team and start.at == start_of(mark.at.leg + 1)
+    })
+    and if clash.other is some(start) {
+      clash.problem is :left_out_of_group_start
+        and start.at == start_of(mark.at.leg + 1)
+        and start.clock < mark.clock
+    } else {
+      clash.problem is :no_group_start and match timings.race.legs[mark.at.leg].cutoff {
+        :no_cutoff => false
+        :at(clock) => mark.clock > clock
+        :behind_leader(gap) => any leader: Mark {
+          timings.has(leader) and leader.at == mark.at and mark.clock > leader.clock + gap
+        }
+      }
+    }
+}
+
+// The mark is at an exchange.
+pub spec fn is_arrival(race: Race, mark: Mark) -> Bool {
+  0 <= mark.at.leg < race.legs.size - 1 and mark.at.meters == race.legs[mark.at.leg].meters
+}
