@@ -2,8 +2,9 @@
 
 import ./ekiden { Book }
 import ./src/flags { Flag }
-import ./src/marks { Mark, same_marks, say_the_same }
-import ./src/race { Checkpoint }
+import ./src/marks { Mark, same_marks, say_the_same, standing_marks }
+import ./src/possible { is_reachable, ran_through }
+import ./src/race { Checkpoint, start_of }
 import ./src/results { Results }
 
 // The standings at the end of a leg use exactly the total that the team's own legs show.
@@ -120,6 +121,58 @@ pub proof fn nothing_is_set_aside_without_a_flag(book: Book, team: Int, leg: Int
               or (mark.at.meters == 0 and Mark { ..mark, team }.is_from(book.lines)))
         }
       }
+    }
+  }
+}
+
+// No leg time is shown that would take more than the race's fastest pace.
+pub proof fn no_leg_is_too_fast(book: Book, team: Int, leg: Int) {
+  require 0 <= team < book.race.team_count and 0 <= leg < book.race.legs.size
+
+  claim if book.results().legs(team)[leg].seconds is some(seconds) {
+    (seconds + 1) * 1000 > book.race.legs[leg].meters * book.race.fastest_pace
+  }
+
+  spec race = book.race
+  spec timings = book.results().timings
+  spec marks = standing_marks(book.lines)
+  race.best_millis_of_leg(leg)
+  if timings.entered(team, race.end_of(leg)) is some(finish)
+      and timings.leg_time(team, leg) is not none {
+    prove marks.has(finish) and is_reachable(finish, race, marks, timings.disputed)
+    if leg == 0 {
+      prove ran_through(marks, team, start_of(0), finish.at)
+    } else if timings.entered(team, start_of(leg)) is some(start) {
+      prove marks.has(start) and ran_through(marks, team, start.at, finish.at)
+    } else if timings.entered(team, race.end_of(leg - 1)) is some(start) {
+      race.best_millis_of_leg(leg - 1)
+      prove marks.has(start) and ran_through(marks, team, start.at, finish.at)
+    }
+  }
+}
+
+// A runner never starts after the teammate is in, so a team's total is never less than the race
+// clock shows when it arrives.
+pub proof fn being_sent_off_saves_no_time(book: Book, team: Int, leg: Int) {
+  require 0 <= team < book.race.team_count and 0 <= leg < book.race.legs.size
+
+  spec row = book.results().legs(team)[leg]
+  claim if row.total is some(total) { row.finish is some(finish) and total >= finish }
+
+  spec rows = book.results().legs(team)
+  spec times = rows.map(each => each.seconds)
+  spec timings = book.results().timings
+  if leg > 0 and row.total is not none {
+    being_sent_off_saves_no_time(book, team, leg - 1)
+    prove times[..leg + 1] == times[..leg] + [times[leg]]
+    prove rows[leg - 1].total is some(before)
+      and row.seconds is some(seconds)
+      and row.total is some(total)
+      and total == before + seconds
+    if timings.entered(team, start_of(leg)) is some(start)
+        and timings.entered(team, book.race.end_of(leg - 1)) is some(arrival) {
+      prove standing_marks(book.lines).has(start) and standing_marks(book.lines).has(arrival)
+      prove start.clock <= arrival.clock
     }
   }
 }

@@ -2,7 +2,9 @@
 
 import ./entry { Line }
 import ./marks { Mark, Runner, first_lines, is_in_order }
-import ./possible { is_impossible }
+import ./possible {
+  disputes_two_times, is_impossible, is_reachable, is_sent_off_too_late, is_too_fast, ran_through,
+}
 import ./race { Checkpoint, Race, Seconds, start_of }
 
 pub table Problem         | wording: Str {
@@ -83,6 +85,10 @@ pub fn clashes_along_course(race: Race, marks: [Mark]) -> List<Clash> {
     }
   }
 
+  claim every at in 1..marks.size {
+    if is_sent_off_too_late(race, marks[at - 1], marks[at]) { is_flagged(marks[at], result) }
+  }
+
   var clashes = List<Clash>()
   for index, mark in marks {
     previous: Mark? = if index > 0 and marks[index - 1].team == mark.team {
@@ -109,7 +115,13 @@ data Anchor { at: Checkpoint, clock: Seconds = 0, mark: Mark? = none }
 // up. `marks` is in `standing_marks` order.
 pub fn clashes_further_back(race: Race, marks: [Mark], disputed: Set<Runner>) -> List<Clash> {
   proved require is_in_order(marks) and every mark in marks { mark.fits(race) }
+  proved require disputes_two_times(marks, disputed)
   claim every clash in result { clash.is_among(marks) and is_impossible(clash, race, marks) }
+  claim every mark in marks {
+    disputed.has(mark.runner())
+      or is_flagged(mark, result)
+      or is_reachable(mark, race, marks, disputed)
+  }
 
   var clashes = List<Clash>(), anchor = Anchor { at: start_of(0) }
   for index, mark in marks {
@@ -127,6 +139,31 @@ pub fn clashes_further_back(race: Race, marks: [Mark], disputed: Set<Runner>) ->
       not (earlier.team == marks[index - 1].team
         and earlier.at.meters == 0
         and earlier.at.leg > anchor.at.leg)
+    }
+
+    invariant every done in marks[..index] {
+      disputed.has(done.runner())
+        or is_flagged(done, clashes)
+        or is_reachable(done, race, marks, disputed)
+    }
+
+    invariant every earlier in marks[..index] {
+      if earlier.team == marks[index - 1].team
+          and not disputed.has(earlier.runner())
+          and ran_through(marks[..index], earlier.team, earlier.at, Checkpoint {
+            leg: marks[index - 1].at.leg + 1,
+            meters: 0,
+          }) {
+        slack(race, earlier.at, earlier.clock) <= slack(race, anchor.at, anchor.clock)
+      }
+    }
+
+    invariant if index > 0
+        and ran_through(marks[..index], marks[index - 1].team, start_of(0), Checkpoint {
+          leg: marks[index - 1].at.leg + 1,
+          meters: 0,
+        }) {
+      slack(race, start_of(0), 0) <= slack(race, anchor.at, anchor.clock)
     }
 
     if index > 0 and marks[index - 1].team != mark.team { anchor = Anchor { at: start_of(0) } }
@@ -149,6 +186,9 @@ pub fn clashes_further_back(race: Race, marks: [Mark], disputed: Set<Runner>) ->
 // Says why a team that was at `from` at the time `clock` can't have `next` as its next mark.
 fn step_problem(race: Race, from: Checkpoint, clock: Seconds, next: Mark) -> Problem? {
   proved require race.covers(from) and race.covers(next.at) and from.leg <= next.at.leg
+  claim if from != next.at and next.at.meters != 0 {
+    (result is none) == (next.clock >= clock and not is_too_fast(race, from, clock, next))
+  }
 
   if from == next.at {
     return if clock == next.clock { none } else { :two_times }
@@ -164,3 +204,6 @@ fn step_problem(race: Race, from: Checkpoint, clock: Seconds, next: Mark) -> Pro
   if next.clock < clock { return :out_of_order }
   if Int(next.clock) - clock < race.least_seconds(from, next.at) { :too_fast } else { none }
 }
+
+// How far a time is behind the fastest possible team's, in milliseconds.
+spec fn slack(race: Race, at: Checkpoint, clock: Int) -> Int { clock * 1000 - race.best_millis(at) }

@@ -1,7 +1,7 @@
 // What can't be true of a race, for claims to hold the flags to. None of this runs.
 
 import ./flags { Clash }
-import ./marks { Mark }
+import ./marks { Mark, Runner }
 import ./race { Checkpoint, Race, start_of }
 import ./timings { Timings }
 
@@ -26,9 +26,7 @@ pub spec fn is_impossible(clash: Clash, race: Race, marks: [Mark]) -> Bool {
       :out_of_order => ran_through(marks, mark.team, other.at, mark.at) and mark.clock < other.clock
       :too_fast => ran_through(marks, mark.team, other.at, mark.at)
         and is_too_fast(race, other.at, other.clock, mark)
-      :already_arrived => is_arrival(race, other)
-        and mark.at == start_of(other.at.leg + 1)
-        and other.clock < mark.clock
+      :already_arrived => is_sent_off_too_late(race, other, mark)
       :left_out_of_group_start | :no_group_start => false
     }
   } else {
@@ -65,4 +63,49 @@ pub spec fn is_late(clash: Clash, timings: Timings) -> Bool {
 // The mark is at an exchange.
 pub spec fn is_arrival(race: Race, mark: Mark) -> Bool {
   0 <= mark.at.leg < race.legs.size - 1 and mark.at.meters == race.legs[mark.at.leg].meters
+}
+
+// Nobody would have had to run too fast to reach this mark, from the gun or from an undisputed
+// mark.
+pub spec fn is_reachable(mark: Mark, race: Race, marks: [Mark], disputed: Set<Runner>) -> Bool {
+  not (ran_through(marks, mark.team, start_of(0), mark.at)
+      and is_too_fast(race, start_of(0), 0, mark))
+    and every earlier in marks {
+      if earlier.team == mark.team
+          and not disputed.has(earlier.runner())
+          and ran_through(marks, mark.team, earlier.at, mark.at) {
+        not is_too_fast(race, earlier.at, earlier.clock, mark)
+      }
+    }
+}
+
+// The runner was sent off, though the teammate had already arrived.
+pub spec fn is_sent_off_too_late(race: Race, arrival: Mark, start: Mark) -> Bool {
+  arrival.team == start.team
+    and is_arrival(race, arrival)
+    and start.at == start_of(arrival.at.leg + 1)
+    and arrival.clock < start.clock
+}
+
+// The undisputed marks can all be true at once.
+pub spec fn is_possible(timings: Timings, marks: [Mark]) -> Bool {
+  every mark in marks {
+    if not timings.disputed.has(mark.runner()) {
+      is_reachable(mark, timings.race, marks, timings.disputed) and every arrival in marks {
+        timings.disputed.has(arrival.runner())
+          or not is_sent_off_too_late(timings.race, arrival, mark)
+      }
+    }
+  }
+}
+
+// A runner who has two times at one spot is disputed.
+pub spec fn disputes_two_times(marks: [Mark], disputed: Set<Runner>) -> Bool {
+  every later in 0..marks.size {
+    every earlier in 0..later {
+      if marks[earlier].team == marks[later].team and marks[earlier].at == marks[later].at {
+        disputed.has(marks[later].runner())
+      }
+    }
+  }
 }

@@ -95,6 +95,13 @@ pub spec fn Race.best_millis(self, at: Checkpoint) -> Int {
   (@legs[..at.leg].sum(leg => leg.meters) + at.meters) * @fastest_pace
 }
 
+pub proof fn Race.best_millis_of_leg(self, leg: Int) {
+  require 0 <= leg < @legs.size
+  claim @best_millis(@end_of(leg)) - @best_millis(start_of(leg))
+    == @legs[leg].meters * @fastest_pace
+  claim leg + 1 == @legs.size or @best_millis(@end_of(leg)) == @best_millis(start_of(leg + 1))
+}
+
 // The least that the clock can advance while a team goes between two spots. It's rounded down,
 // since the clock drops fractions of a second.
 pub fn Race.least_seconds(self, from: Checkpoint, to: Checkpoint) -> i128 {

@@ -3,7 +3,7 @@
 import ./exchange { late_handovers }
 import ./flags { Clash, clashes_along_course, clashes_further_back }
 import ./marks { Mark, Runner, is_in_order }
-import ./possible { is_impossible, is_late }
+import ./possible { is_impossible, is_late, is_possible, is_sent_off_too_late }
 import ./race { Race }
 import ./timings { Timings }
 
@@ -13,7 +13,7 @@ pub data Reconciled { timings: Timings, clashes: List<Clash> }
 pub fn reconcile(race: Race, marks: [Mark]) -> Reconciled {
   proved require is_in_order(marks) and every mark in marks { mark.fits(race) }
   claim result.timings.race == race and result.timings.holds(marks)
-  claim result.timings.uses_all()
+  claim result.timings.uses_all() and is_possible(result.timings, marks)
   claim every clash in result.clashes { clash.is_among(marks) }
 
   // Nothing is flagged without cause.
@@ -29,13 +29,6 @@ pub fn reconcile(race: Race, marks: [Mark]) -> Reconciled {
   var timings = Timings.of(race, marks)
   neighbors = clashes_along_course(race, marks)
   timings.set_aside(neighbors)
-
-  distant = clashes_further_back(race, marks, timings.disputed)
-  timings.set_aside(distant)
-
-  // This comes last so that a leader's impossible time doesn't make everyone else late.
-  late = late_handovers(timings)
-  timings.set_aside(late)
   prove every later in 0..marks.size {
     every earlier in 0..later {
       if marks[earlier].team == marks[later].team and marks[earlier].at == marks[later].at {
@@ -44,6 +37,27 @@ pub fn reconcile(race: Race, marks: [Mark]) -> Reconciled {
     }
   } by {
     prove marks[later - 1].team == marks[later].team and marks[later - 1].at == marks[later].at
+  }
+
+  distant = clashes_further_back(race, marks, timings.disputed)
+  timings.set_aside(distant)
+
+  // This comes last so that a leader's impossible time doesn't make everyone else late.
+  late = late_handovers(timings)
+  timings.set_aside(late)
+  prove every later in 0..marks.size {
+    every earlier in 0..marks.size {
+      if is_sent_off_too_late(race, marks[earlier], marks[later]) {
+        timings.disputed.has(marks[later].runner()) or timings.disputed.has(marks[earlier].runner())
+      }
+    }
+  } by {
+    prove earlier < later
+    prove marks[earlier + 1].team == marks[later].team
+    prove marks[earlier + 1].at == marks[earlier].at or marks[earlier + 1].at == marks[later].at
+    prove earlier + 1 == later
+      or marks[earlier + 1].at == marks[earlier].at
+      or marks[later - 1].at == marks[later].at
   }
 
   Reconciled { timings, clashes: neighbors + distant + late }
