@@ -5,7 +5,7 @@ must not panic
 
 import ./src/entry { Entry, Line, LineState }
 import ./src/marks { Mark, say_the_same, standing_marks }
-import ./src/possible { is_possible }
+import ./src/possible { has_no_late_handover, is_possible }
 import ./src/race { Cutoff, Leg, Race, SecondsPerKm }
 import ./src/refusal { Refusal }
 import ./src/results { Results }
@@ -90,7 +90,7 @@ export fn Book.results(self) -> Results {
   claim result.is_of(@race, standing_marks(@lines))
   claim result.heeds_flags(@lines) and result.disputes_only_for_flags(@lines)
   claim result.flags_have_cause(@lines, standing_marks(@lines))
-  claim is_possible(result.timings, standing_marks(@lines))
+  claim is_possible(result.timings, standing_marks(@lines)) and has_no_late_handover(result.timings)
   claim result.timings.uses_all()
     and every mark: Mark { result.timings.has(mark) == mark.is_from(@lines) }
 

@@ -1,8 +1,8 @@
 // The cutoff at the exchange that ends a leg, and the teams that came in after it.
 
-import ./flags { Clash }
+import ./flags { Clash, is_flagged }
 import ./marks { Mark }
-import ./possible { is_late }
+import ./possible { is_accounted_for, is_arrival, is_late }
 import ./race { start_of }
 import ./timings { Timings }
 
@@ -34,8 +34,21 @@ pub fn cutoff_clock(timings: Timings, leg: Int) -> Int? {
 // Returns the group starts from the exchange, which may send runners off in several waves.
 pub fn group_starts(timings: Timings, leg: Int) -> List<Mark> {
   require 0 <= leg < timings.race.legs.size
+  claim every start in result { timings.has(start) and start.at == start_of(leg + 1) }
+  claim every start: Mark {
+    if timings.has(start) and start.at == start_of(leg + 1) { result.size > 0 }
+  }
 
-  timings.race.teams().filter_map(team => timings.entered(team, start_of(leg + 1)))
+  teams = timings.race.teams()
+  prove every start: Mark {
+    if timings.has(start) and start.at == start_of(leg + 1) {
+      0 <= start.team < teams.size
+        and teams[start.team] == start.team
+        and timings.entered(teams[start.team], start_of(leg + 1)) is not none
+    }
+  }
+
+  teams.filter_map(team => timings.entered(team, start_of(leg + 1)))
 }
 
 // The last second for a handover, and the group start that set it, unless the cutoff did.
@@ -43,6 +56,14 @@ data Closing { clock: Int, group_start: Mark? }
 
 fn closing_of(timings: Timings, leg: Int) -> Closing? {
   require 0 <= leg < timings.race.legs.size
+  claim if timings.uses_all() {
+    every mark: Mark {
+      if mark.at == timings.race.end_of(leg)
+          and mark.clock <= (result?.clock else Int(mark.clock)) {
+        is_accounted_for(mark, timings)
+      }
+    }
+  }
 
   // When the runners really left counts for more than when they were due to.
   starts = group_starts(timings, leg)
@@ -66,16 +87,31 @@ fn last_wave(starts: [Mark]) -> Closing? {
 // Finds the handovers that were made after the next runner should have left. If such a team was
 // sent off and nobody entered that, its total would come out too short.
 pub fn late_handovers(timings: Timings) -> List<Clash> {
+  proved require timings.uses_all()
   claim every clash in result {
     timings.has(clash.mark) and if clash.other is some(other) { timings.has(other) }
   }
 
   claim every clash in result { is_late(clash, timings) }
+  claim every mark: Mark {
+    if is_arrival(timings.race, mark) { is_checked(mark, timings, result) }
+  }
 
   var clashes = List<Clash>()
   for leg in 0..timings.race.legs.size - 1 {
+    invariant every mark: Mark {
+      if is_arrival(timings.race, mark) and mark.at.leg < leg { is_checked(mark, timings, clashes) }
+    }
+
     closing = closing_of(timings, leg) else continue
-    for team in timings.race.teams() {
+    for team in 0..timings.race.team_count {
+      invariant every mark: Mark {
+        if is_arrival(timings.race, mark)
+            and (mark.at.leg < leg or (mark.at.leg == leg and mark.team < team)) {
+          is_checked(mark, timings, clashes)
+        }
+      }
+
       if timings.was_sent_off(team, leg + 1) or timings.is_disputed(team, leg) { continue }
       mark = timings.entered(team, timings.race.end_of(leg)) else continue
       if mark.clock > closing.clock {
@@ -108,4 +144,11 @@ pub spec fn is_cutoff(timings: Timings, leg: Int, clock: Int) -> Bool {
         if timings.finish(team, leg) is some(arrival) { clock <= arrival + gap }
       }
   }
+}
+
+spec fn is_checked(arrival: Mark, timings: Timings, clashes: [Clash]) -> Bool {
+  not timings.has(arrival)
+    or timings.disputed.has(arrival.runner())
+    or is_flagged(arrival, clashes)
+    or is_accounted_for(arrival, timings)
 }

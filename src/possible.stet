@@ -109,3 +109,39 @@ pub spec fn disputes_two_times(marks: [Mark], disputed: Set<Runner>) -> Bool {
     }
   }
 }
+
+// Nothing shows that this team's next runner should have left before it arrived, or else the book
+// has that runner's group start. Once any group start is entered there, the cutoff doesn't count.
+pub spec fn is_accounted_for(arrival: Mark, timings: Timings) -> Bool {
+  exchange = start_of(arrival.at.leg + 1)
+  if any start: Mark { timings.has(start) and start.at == exchange } {
+    return any start: Mark {
+      timings.has(start)
+        and start.at == exchange
+        and (start.team == arrival.team or arrival.clock <= start.clock)
+    }
+  }
+
+  leg = timings.race.legs.get(arrival.at.leg) else return false
+  match leg.cutoff {
+    :no_cutoff => true
+    :at(clock) => arrival.clock <= clock
+    :behind_leader(gap) => every rival: Mark {
+      if timings.has(rival)
+          and rival.at == arrival.at
+          and not timings.disputed.has(rival.runner()) {
+        arrival.clock <= rival.clock + gap
+      }
+    }
+  }
+}
+
+pub spec fn has_no_late_handover(timings: Timings) -> Bool {
+  every mark: Mark {
+    if timings.has(mark)
+        and is_arrival(timings.race, mark)
+        and not timings.disputed.has(mark.runner()) {
+      is_accounted_for(mark, timings)
+    }
+  }
+}

@@ -3,7 +3,9 @@
 import ./exchange { late_handovers }
 import ./flags { Clash, clashes_along_course, clashes_further_back }
 import ./marks { Mark, Runner, is_in_order }
-import ./possible { is_impossible, is_late, is_possible, is_sent_off_too_late }
+import ./possible {
+  has_no_late_handover, is_impossible, is_late, is_possible, is_sent_off_too_late,
+}
 import ./race { Race }
 import ./timings { Timings }
 
@@ -14,6 +16,7 @@ pub fn reconcile(race: Race, marks: [Mark]) -> Reconciled {
   proved require is_in_order(marks) and every mark in marks { mark.fits(race) }
   claim result.timings.race == race and result.timings.holds(marks)
   claim result.timings.uses_all() and is_possible(result.timings, marks)
+  claim has_no_late_handover(result.timings)
   claim every clash in result.clashes { clash.is_among(marks) }
 
   // Nothing is flagged without cause.

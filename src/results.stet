@@ -4,7 +4,7 @@ import ./entry { Line }
 import ./flags { Clash, Flag, flags_for }
 import ./marks { Mark, is_in_order, standing_marks }
 import ./pace { Pace, pace_of }
-import ./possible { is_impossible, is_late, is_possible }
+import ./possible { has_no_late_handover, is_impossible, is_late, is_possible }
 import ./race { Checkpoint, Race, Seconds }
 import ./ranking { Ranking, rank, ranks }
 import ./reconcile { Reconciled, reconcile }
@@ -35,7 +35,7 @@ pub fn Results.of(race: Race, lines: [Line]) -> Results {
   claim result.is_of(race, standing_marks(lines))
   claim result.heeds_flags(lines) and result.disputes_only_for_flags(lines)
   claim result.flags_have_cause(lines, standing_marks(lines))
-  claim is_possible(result.timings, standing_marks(lines))
+  claim is_possible(result.timings, standing_marks(lines)) and has_no_late_handover(result.timings)
   claim result.timings.uses_all()
     and every mark: Mark { result.timings.has(mark) == mark.is_from(lines) }
 
