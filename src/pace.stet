@@ -1,6 +1,7 @@
 // The pace that gets a runner to the exchange before the cutoff.
 
-import ./exchange { cutoff_clock, group_starts }
+import ./exchange { cutoff_clock, group_starts, is_cutoff }
+import ./marks { Mark }
 import ./race { Meters, Seconds, SecondsPerKm }
 import ./timings { Timings }
 
@@ -22,6 +23,7 @@ pub type Pace = unknown | no_cutoff | needed(Target) | out_of_reach(Target) | ha
 
 pub fn pace_of(timings: Timings, team: Int, leg: Int) -> Pace {
   require 0 <= leg < timings.race.legs.size
+  claim is_pace_for(result, timings, team, leg)
 
   race = timings.race
   if leg == race.legs.size - 1 { return :no_cutoff }
@@ -51,6 +53,7 @@ pub fn pace_of(timings: Timings, team: Int, leg: Int) -> Pace {
 // Whether the entries show that a team has reached the exchange, but not when.
 fn is_in_untimed(timings: Timings, team: Int, leg: Int) -> Bool {
   require 0 <= leg < timings.race.legs.size
+  claim result == has_no_arrival_time(timings, team, leg)
 
   if timings.finish(team, leg) is not none { return false }
   timings.entered(team, timings.race.end_of(leg)) is not none
@@ -74,6 +77,76 @@ fn pace_to_beat(cutoff: Int, clock: Seconds, meters_left: Meters, fastest: Secon
   seconds_per_km = max(seconds_left, 0) * 1000 / meters_left
   target = Target { cutoff, meters_left, seconds_left, seconds_per_km }
   if seconds_per_km >= fastest { :needed(target) } else { :out_of_reach(target) }
+}
+
+// What each answer promises.
+pub spec fn is_pace_for(pace: Pace, timings: Timings, team: Int, leg: Int) -> Bool {
+  race = timings.race
+  if not 0 <= leg < race.legs.size { return false }
+  has_cutoff = leg < race.legs.size - 1 and race.legs[leg].cutoff is not :no_cutoff
+  match pace {
+    // The pace is enough, and one that's a second slower per km isn't.
+    :needed(target) => is_target_for(target, timings, team, leg)
+      and target.seconds_per_km >= race.fastest_pace
+      and target.is_met_at(target.seconds_per_km)
+      and not target.is_met_at(target.seconds_per_km + 1)
+    // Nobody is told to give up who could still make it.
+    :out_of_reach(target) =>
+      is_target_for(target, timings, team, leg) and not target.is_met_at(race.fastest_pace)
+    :handed_over =>
+      timings.finish(team, leg) is not none and not timings.was_sent_off(team, leg + 1)
+    :sent_off => timings.was_sent_off(team, leg + 1) and not timings.is_disputed(team, leg + 1)
+    :no_cutoff => not has_cutoff
+    // It's never unknown if it could be worked out.
+    :unknown => if timings.was_sent_off(team, leg + 1) {
+      timings.is_disputed(team, leg + 1)
+    } else {
+      has_cutoff
+        and timings.finish(team, leg) is none
+        and (is_in_doubt(timings, team, leg) or timings.is_lost(team, leg))
+    }
+  }
+}
+
+// The target runs from where the runner was last timed to the leg's real cutoff.
+spec fn is_target_for(target: Target, timings: Timings, team: Int, leg: Int) -> Bool {
+  0 <= leg < timings.race.legs.size - 1
+    and target.meters_left > 0
+    and is_cutoff(timings, leg, target.cutoff)
+    and not is_in_doubt(timings, team, leg)
+    and timings.was_last_seen(
+      team,
+      leg,
+      timings.race.legs[leg].meters - target.meters_left,
+      target.last_timed(),
+    )
+}
+
+spec fn Target.last_timed(self) -> Int { @cutoff - 1 - @seconds_left }
+
+spec fn Target.is_met_at(self, seconds_per_km: Int) -> Bool {
+  is_in_time(@last_timed(), @meters_left, seconds_per_km, @cutoff)
+}
+
+// The runner may already be in, or the cutoff is behind a leader whose time isn't known.
+spec fn is_in_doubt(timings: Timings, team: Int, leg: Int) -> Bool {
+  if not 0 <= leg < timings.race.legs.size { return true }
+  has_no_arrival_time(timings, team, leg)
+    or (any start: Mark {
+      timings.has(start) and start.at.leg == leg + 1 and start.at.meters == 0
+    })
+    or (timings.race.legs[leg].cutoff is :behind_leader(_)
+      and ((any other in 0..timings.race.team_count { has_no_arrival_time(timings, other, leg) })
+        or every other in 0..timings.race.team_count { timings.finish(other, leg) is none }))
+}
+
+// The team has a mark at the exchange or beyond, but its time at the exchange isn't known.
+spec fn has_no_arrival_time(timings: Timings, team: Int, leg: Int) -> Bool {
+  0 <= leg < timings.race.legs.size and timings.finish(team, leg) is none and any mark: Mark {
+    timings.has(mark)
+      and mark.team == team
+      and (mark.at.leg > leg or mark.at == timings.race.end_of(leg))
+  }
 }
 
 // The runner arrives with a whole second to spare, which covers the fraction that the clock dropped

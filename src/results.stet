@@ -3,7 +3,7 @@
 import ./entry { Line }
 import ./flags { Clash, Flag, flags_for }
 import ./marks { Mark, is_in_order, standing_marks }
-import ./pace { Pace, pace_of }
+import ./pace { Pace, is_pace_for, pace_of }
 import ./possible { has_no_late_handover, is_impossible, is_late, is_possible }
 import ./race { Checkpoint, Race, Seconds }
 import ./ranking { Ranking, rank, ranks }
@@ -179,6 +179,9 @@ export fn Results.road_order(self, at: Checkpoint) -> Ranking fails Refusal {
 
 // Says how fast a team's runner has to go to hand over before the cutoff at the end of `leg`.
 export fn Results.pace(self, team: Int, leg: Int) -> Pace fails Refusal {
+  claim succeeds == (0 <= team < @timings.race.team_count and 0 <= leg < @timings.race.legs.size)
+  claim if succeeds { is_pace_for(result, @timings, team, leg) }
+
   @timings.race.check_team(team)
   @timings.race.check_leg(leg)
   pace_of(@timings, team, leg)

@@ -2,7 +2,7 @@
 
 import ./entry { Line }
 import ./flags { Clash, flagged_marks }
-import ./marks { Mark, Runner }
+import ./marks { Mark, Runner, is_in_order }
 import ./race { Checkpoint, Meters, Race, Seconds, max_legs, start_of }
 
 pub type Timings {
@@ -16,10 +16,11 @@ pub type Timings {
   claim every runner, group in @marks {
     every mark in group { mark.runner() == runner and mark.fits(@race) }
   }
+  claim every _, group in @marks { group.size > 0 and is_in_order(group) }
 
 // `marks` is in `standing_marks` order.
 pub fn Timings.of(race: Race, marks: [Mark]) -> Timings {
-  proved require every mark in marks { mark.fits(race) }
+  proved require is_in_order(marks) and every mark in marks { mark.fits(race) }
   claim result.race == race
   claim result.holds(marks) and result.disputed.is_empty()
 
@@ -169,15 +170,49 @@ pub fn Timings.last_seen(self, team: Int, leg: Int) -> (Meters, Seconds)? {
     0 <= meters < @race.legs[leg].meters
   }
 
+  claim if result is some((meters, clock)) {
+    @was_last_seen(team, leg, meters, clock)
+  } else {
+    @is_lost(team, leg)
+  }
+
   if @is_disputed(team, leg) { return none }
   if @marks.get(Runner { team, leg })?.last() is some(mark) { return (mark.at.meters, mark.clock) }
   (0, try @start(team, leg))
 }
 
+// That's the runner's furthest mark, or their start if they have none.
+pub spec fn Timings.was_last_seen(self, team: Int, leg: Int, meters: Int, clock: Int) -> Bool {
+  if not 0 <= leg < @race.legs.size or @is_disputed(team, leg) { return false }
+  (every mark: Mark {
+    if @has(mark) and mark.team == team and mark.at.leg == leg { mark.at.meters <= meters }
+  })
+    and ((any mark: Mark {
+      @has(mark)
+        and mark.team == team
+        and mark.at.leg == leg
+        and mark.at.meters == meters
+        and mark.clock == clock
+    }) or (meters == 0 and @start(team, leg) is some(start) and start == clock))
+}
+
+// No time of this runner's is known, not even the start.
+pub spec fn Timings.is_lost(self, team: Int, leg: Int) -> Bool {
+  if not 0 <= leg < @race.legs.size or @is_disputed(team, leg) { return true }
+  @start(team, leg) is none
+    and not any mark: Mark { @has(mark) and mark.team == team and mark.at.leg == leg }
+}
+
 pub fn Timings.has_entries_after(self, team: Int, leg: Int) -> Bool {
   require 0 <= leg < @race.legs.size
+  claim result == any mark: Mark { @has(mark) and mark.team == team and mark.at.leg > leg }
 
   for later in leg + 1..@race.legs.size {
+    invariant every mark: Mark {
+      not (@has(mark) and mark.team == team and leg < mark.at.leg < later)
+    }
+
+    prove if @marks.get(Runner { team, leg: later }) is some(group) { @has(group[0]) }
     if @marks.has(Runner { team, leg: later }) { return true }
   }
 
