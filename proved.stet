@@ -6,6 +6,7 @@ import ./src/marks { Mark, same_marks, say_the_same, standing_marks }
 import ./src/possible { is_reachable, ran_through }
 import ./src/race { Checkpoint, start_of }
 import ./src/results { Results }
+import ./src/timings { is_total_of }
 
 // The standings at the end of a leg use exactly the total that the team's own legs show.
 pub proof fn standings_use_the_total(results: Results, leg: Int) {
@@ -13,6 +14,33 @@ pub proof fn standings_use_the_total(results: Results, leg: Int) {
   claim every row in results.standings(results.timings.race.end_of(leg)).rows {
     row.seconds == results.legs(row.team)[leg].total
   }
+}
+
+// Partway through a leg, they use the total so far, plus the time since this runner's own start.
+pub proof fn standings_count_a_part_of_a_leg(results: Results, at: Checkpoint, team: Int) {
+  require results.timings.race.has(at) and 0 <= team < results.timings.race.team_count
+
+  spec legs = results.legs(team)
+  spec so_far = if at.leg > 0 { legs[at.leg - 1].total } else { some(0) }
+  claim every row in results.standings(at).rows {
+    row.team != team
+      or if so_far is some(total)
+          and legs[at.leg].start is some(start)
+          and results.timings.clock_at(team, at) is some(clock) {
+            row.seconds is some(seconds) and seconds == total + clock - start
+          } else {
+            row.seconds is none
+          }
+  }
+
+  spec earlier = results.timings.leg_times(team, at.leg)
+  prove legs.map(each => each.seconds)[..at.leg] == earlier
+  prove is_total_of(so_far, earlier)
+  prove legs[at.leg].start == results.timings.start(team, at.leg)
+  prove is_total_of(
+    results.timings.true_time(team, at),
+    earlier + [results.timings.time_into_leg(team, at)],
+  )
 }
 
 // Only what the standing lines say counts, and not their order, their repeats or what was struck

@@ -25,7 +25,7 @@ pub data Ranking {
 // Ranks the teams by `times`, and compares that with how they stood by `earlier`.
 pub fn rank(times: [Int?], earlier: [Int?]) -> Ranking {
   require earlier.size == times.size
-  claim ranks(result, times)
+  claim ranks(result, times) and has_gains(result, times, earlier)
 
   place = places(times)
   gained = places_gained(times, earlier)
@@ -61,12 +61,22 @@ fn places(times: [Int?]) -> List<Int?> {
 fn places_gained(times: [Int?], earlier: [Int?]) -> List<Int?> {
   require earlier.size == times.size
   claim result.size == times.size
-  claim every team, gain in result {
-    (gain is none) == (times[team] is none or earlier[team] is none)
-  }
+  claim every team, gain in result { is_gain_of(gain, team, times, earlier) }
 
   before = places(only_if_known(earlier, times))
   after = places(only_if_known(times, earlier))
+  prove every team in 0..times.size {
+    is_gain_of(
+      before[team].map(_ => (before[team] else 0) - (after[team] else 0)),
+      team,
+      times,
+      earlier,
+    )
+  } by {
+    counts_rivals(earlier, times, only_if_known(earlier, times), earlier[team] else 0)
+    counts_rivals(times, earlier, only_if_known(times, earlier), times[team] else 0)
+  }
+
   List.filled_by(times.size, team => (try before[team]) - (try after[team]))
 }
 
@@ -99,6 +109,27 @@ pub spec fn ranks(ranking: Ranking, times: [Int?]) -> Bool {
     and every at in 1..ranking.rows.size { may_precede(ranking.rows[at - 1], ranking.rows[at]) }
 }
 
+// Of the teams whose `others` are known too, how many are faster than `seconds`.
+spec fn rivals_ahead(times: [Int?], others: [Int?], seconds: Int) -> Int {
+  range_list(0, times.size).count(
+    team => times[team] is some(time) and time < seconds and others.get(team) is some(some(_))
+  )
+}
+
+// A team gains as many places as it has fewer rivals ahead of it.
+spec fn is_gain_of(gain: Int?, team: Int, times: [Int?], earlier: [Int?]) -> Bool {
+  if times.get(team) is some(some(now)) and earlier.get(team) is some(some(before)) {
+    gain is some(number)
+      and number == rivals_ahead(earlier, times, before) - rivals_ahead(times, earlier, now)
+  } else {
+    gain is none
+  }
+}
+
+pub spec fn has_gains(ranking: Ranking, times: [Int?], earlier: [Int?]) -> Bool {
+  every row in ranking.rows { is_gain_of(row.places_gained, row.team, times, earlier) }
+}
+
 spec fn may_precede(row: Row, next: Row) -> Bool {
   later = next.place else return true
   row.place is some(place) and place <= later
@@ -111,4 +142,14 @@ proof fn skipping_unknowns_keeps_count(times: [Int?], seconds: Int) {
   if times.size > 0 {
     skipping_unknowns_keeps_count(times[..times.size - 1], seconds)
   }
+}
+
+proof fn counts_rivals(times: [Int?], others: [Int?], kept: [Int?], seconds: Int) {
+  require others.size == times.size and kept.size == times.size
+  require every team, time in kept {
+    time == if others[team] is none { none } else { times[team] }
+  }
+
+  claim kept.count(other => other is some(t) and t < seconds)
+    == rivals_ahead(times, others, seconds)
 }

@@ -6,7 +6,7 @@ import ./marks { Mark, is_in_order, standing_marks }
 import ./pace { Pace, is_pace_for, pace_of }
 import ./possible { has_no_late_handover, is_impossible, is_late, is_possible }
 import ./race { Checkpoint, Race, Seconds }
-import ./ranking { Ranking, rank, ranks }
+import ./ranking { Ranking, has_gains, rank, ranks }
 import ./reconcile { Reconciled, reconcile }
 import ./refusal { Refusal }
 import ./timings { Timings, is_total_of, total_of }
@@ -155,6 +155,15 @@ export fn Results.standings(self, at: Checkpoint) -> Ranking fails Refusal {
     every row in result.rows { row.seconds == @timings.true_time(row.team, at) }
   }
 
+  // Gains are since the last exchange, so there are none on the first leg.
+  claim if succeeds {
+    if at.leg == 0 {
+      every row in result.rows { row.places_gained is none }
+    } else {
+      has_gains(result, @true_times(at), @true_times(@timings.race.end_of(at.leg - 1)))
+    }
+  }
+
   race = @timings.race
   race.check_checkpoint(at)
   earlier = if at.leg == 0 { @no_times() } else { @true_times(race.end_of(at.leg - 1)) }
@@ -170,6 +179,15 @@ export fn Results.road_order(self, at: Checkpoint) -> Ranking fails Refusal {
   claim if succeeds {
     every row in result.rows {
       row.seconds == @timings.clock_at(row.team, at).map(clock => Int(clock))
+    }
+  }
+
+  // Gains are since the runners set off on this leg.
+  claim if succeeds {
+    if at.leg == 0 {
+      every row in result.rows { row.places_gained is none }
+    } else {
+      has_gains(result, @clocks(at), @starts(at.leg))
     }
   }
 
@@ -199,6 +217,8 @@ fn Results.clocks(self, at: Checkpoint) -> List<Int?> {
 
 fn Results.starts(self, leg: Int) -> List<Int?> {
   require 0 <= leg < @timings.race.legs.size
+  claim result.size == @timings.race.team_count
+  claim every team, start in result { start == @timings.start(team, leg).map(clock => Int(clock)) }
 
   List.filled_by(@timings.race.team_count, team => Int(try @timings.start(team, leg)))
 }

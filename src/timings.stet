@@ -243,6 +243,7 @@ pub fn Timings.leg_times(self, team: Int, count: Int) -> List<Int?> {
 pub fn Timings.true_time(self, team: Int, at: Checkpoint) -> Int? {
   require 0 <= at.leg < @race.legs.size
   claim if at == @race.end_of(at.leg) { is_total_of(result, @leg_times(team, at.leg + 1)) }
+  claim is_total_of(result, @leg_times(team, at.leg) + [@time_into_leg(team, at)])
   claim every leg in 0..=at.leg { result is none or not @is_disputed(team, leg) }
 
   times = @leg_times(team, at.leg) + [@time_into_leg(team, at)]
