@@ -6,7 +6,7 @@ must not panic
 import ./src/entry { Entry, Line, LineState }
 import ./src/marks { Mark, say_the_same, standing_marks }
 import ./src/possible { has_no_late_handover, is_possible }
-import ./src/race { Cutoff, Leg, Race, SecondsPerKm }
+import ./src/race { Cutoff, Leg, Race, SecondsPerKm, is_course }
 import ./src/refusal { Refusal }
 import ./src/results { Results }
 
@@ -19,6 +19,14 @@ pub type Book { pub readonly race: Race, pub readonly lines: List<Line> = [] }
 
 // Opens an empty book. Times that mean running faster than `fastest_pace` are impossible.
 export fn Book.new(team_count: i32, legs: [Leg], fastest_pace: SecondsPerKm) -> Book fails Refusal {
+  claim succeeds == (team_count >= 1 and fastest_pace >= 1 and is_course(legs))
+  claim if succeeds {
+    result.race.team_count == team_count
+      and result.race.legs == legs
+      and result.race.fastest_pace == fastest_pace
+      and result.lines.is_empty()
+  }
+
   Book { race: Race.new(team_count, legs, fastest_pace) }
 }
 
@@ -75,24 +83,41 @@ export fn Book.withdraw(edit self, line: Int) fails Refusal {
 
 // Changes the cutoff at the end of a leg, as when the officials extend or waive it.
 export fn Book.set_cutoff(edit self, leg: Int, cutoff: Cutoff) fails Refusal {
+  claim succeeds == (0 <= leg < @race.legs.size and cutoff.fits(leg, @race.legs.size))
   claim @lines == old @lines
-  claim if fails { self == old self } else { @race.legs[leg].cutoff == cutoff }
+  claim if fails { self == old self }
+  claim if succeeds {
+    @race.legs
+        == (old @race.legs).with_item_at(leg, Leg { meters: (old @race.legs)[leg].meters, cutoff })
+      and @race.team_count == old @race.team_count
+      and @race.fastest_pace == old @race.fastest_pace
+  }
 
   @race.set_cutoff(leg, cutoff)
 }
 
 // Returns every line that was ever written, in order. Free it with `ekiden_drop_LineList`.
-export fn Book.history(self) -> List<Line> { @lines }
+export fn Book.history(self) -> List<Line> {
+  claim result == @lines
+
+  @lines
+}
 
 // Reconciles the lines that stand. Free the results with `ekiden_drop_Results`.
 export fn Book.results(self) -> Results {
   claim result.timings.race == @race and result.timings.is_from(@lines)
   claim result.is_of(@race, standing_marks(@lines))
-  claim result.heeds_flags(@lines) and result.disputes_only_for_flags(@lines)
-  claim result.flags_have_cause(@lines, standing_marks(@lines))
-  claim is_possible(result.timings, standing_marks(@lines)) and has_no_late_handover(result.timings)
+
+  // Every entry is used, unless its runner is disputed.
   claim result.timings.uses_all()
     and every mark: Mark { result.timings.has(mark) == mark.is_from(@lines) }
+
+  // A runner is disputed just when a flag is about them, and each flag has a cause.
+  claim result.heeds_flags(@lines) and result.disputes_only_for_flags(@lines)
+  claim result.flags_have_cause(@lines, standing_marks(@lines))
+
+  // What isn't disputed can all be true.
+  claim is_possible(result.timings, standing_marks(@lines)) and has_no_late_handover(result.timings)
 
   Results.of(@race, @lines)
 }

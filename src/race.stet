@@ -55,6 +55,19 @@ fn Cutoff.check(self, is_last_leg: Bool) fails Refusal {
   }
 }
 
+// A cutoff needs an exchange, and can't be negative.
+pub spec fn Cutoff.fits(self, leg: Int, leg_count: Int) -> Bool {
+  match self {
+    :no_cutoff => true
+    :at(seconds) | :behind_leader(seconds) => seconds >= 0 and leg < leg_count - 1
+  }
+}
+
+pub spec fn is_course(legs: [Leg]) -> Bool {
+  1 <= legs.size <= max_legs
+    and every index, leg in legs { leg.meters >= 1 and leg.cutoff.fits(index, legs.size) }
+}
+
 pub fn Race.teams(self) -> List<Int> { List.filled_by(@team_count, team => team) }
 
 pub fn Race.check_team(self, team: Int) fails Refusal {
