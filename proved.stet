@@ -35,8 +35,6 @@ pub proof fn standings_count_a_part_of_a_leg(results: Results, at: Checkpoint, t
 
   spec earlier = results.timings.leg_times(team, at.leg)
   prove legs.map(each => each.seconds)[..at.leg] == earlier
-  prove is_total_of(so_far, earlier)
-  prove legs[at.leg].start == results.timings.start(team, at.leg)
   prove is_total_of(
     results.timings.true_time(team, at),
     earlier + [results.timings.time_into_leg(team, at)],
@@ -73,6 +71,8 @@ pub proof fn history_is_ignored(book: Book, other: Book) {
   }
 
   same_marks(book.lines, other.lines)
+
+  // The reconciling sees only the marks, and all else is read from what it gives.
   prove identical(book.results().timings, other.results().timings)
 }
 

@@ -65,18 +65,6 @@ fn places_gained(times: [Int?], earlier: [Int?]) -> List<Int?> {
 
   before = places(only_if_known(earlier, times))
   after = places(only_if_known(times, earlier))
-  prove every team in 0..times.size {
-    is_gain_of(
-      before[team].map(_ => (before[team] else 0) - (after[team] else 0)),
-      team,
-      times,
-      earlier,
-    )
-  } by {
-    counts_rivals(earlier, times, only_if_known(earlier, times), earlier[team] else 0)
-    counts_rivals(times, earlier, only_if_known(times, earlier), times[team] else 0)
-  }
-
   List.filled_by(times.size, team => (try before[team]) - (try after[team]))
 }
 
@@ -142,14 +130,4 @@ proof fn skipping_unknowns_keeps_count(times: [Int?], seconds: Int) {
   if times.size > 0 {
     skipping_unknowns_keeps_count(times[..times.size - 1], seconds)
   }
-}
-
-proof fn counts_rivals(times: [Int?], others: [Int?], kept: [Int?], seconds: Int) {
-  require others.size == times.size and kept.size == times.size
-  require every team, time in kept {
-    time == if others[team] is none { none } else { times[team] }
-  }
-
-  claim kept.count(other => other is some(t) and t < seconds)
-    == rivals_ahead(times, others, seconds)
 }

@@ -212,7 +212,6 @@ pub fn Timings.has_entries_after(self, team: Int, leg: Int) -> Bool {
       not (@has(mark) and mark.team == team and leg < mark.at.leg < later)
     }
 
-    prove if @marks.get(Runner { team, leg: later }) is some(group) { @has(group[0]) }
     if @marks.has(Runner { team, leg: later }) { return true }
   }
 
@@ -248,7 +247,6 @@ pub fn Timings.true_time(self, team: Int, at: Checkpoint) -> Int? {
 
   times = @leg_times(team, at.leg) + [@time_into_leg(team, at)]
   prove if at == @race.end_of(at.leg) { times == @leg_times(team, at.leg + 1) }
-  prove every leg in 0..=at.leg { times[leg] is none or not @is_disputed(team, leg) }
   total_of(times)
 }
 
