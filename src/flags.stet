@@ -3,7 +3,7 @@
 import ./entry { Line }
 import ./marks { Mark, Runner, first_lines, is_in_order }
 import ./possible {
-  disputes_two_times, is_impossible, is_reachable, is_sent_off_too_late, is_too_fast, ran_through,
+  disputes_two_times, is_impossible, is_reachable, is_sent_off_too_late, is_too_fast,
 }
 import ./race { Checkpoint, Race, Seconds, start_of }
 
@@ -125,45 +125,12 @@ pub fn clashes_further_back(race: Race, marks: [Mark], disputed: Set<Runner>) ->
 
   var clashes = List<Clash>(), anchor = Anchor { at: start_of(0) }
   for index, mark in marks {
-    invariant race.covers(anchor.at) and (index == 0 or anchor.at.leg <= marks[index - 1].at.leg)
-    invariant if anchor.mark is some(last) {
-      marks[..index].has(last)
-        and last.at == anchor.at
-        and last.clock == anchor.clock
-        and last.team == marks[index - 1].team
-    } else {
-      anchor.at.meters == 0 and anchor.clock == 0
-    }
-
-    invariant index == 0 or every earlier in marks[..index] {
-      not (earlier.team == marks[index - 1].team
-        and earlier.at.meters == 0
-        and earlier.at.leg > anchor.at.leg)
-    }
-
+    invariant race.covers(anchor.at) and anchor.is_from(marks[..index])
+    invariant anchor.is_tightest(race, marks[..index], disputed)
     invariant every done in marks[..index] {
       disputed.has(done.runner())
         or is_flagged(done, clashes)
         or is_reachable(done, race, marks, disputed)
-    }
-
-    invariant every earlier in marks[..index] {
-      if earlier.team == marks[index - 1].team
-          and not disputed.has(earlier.runner())
-          and ran_through(marks[..index], earlier.team, earlier.at, Checkpoint {
-            leg: marks[index - 1].at.leg + 1,
-            meters: 0,
-          }) {
-        slack(race, earlier.at, earlier.clock) <= slack(race, anchor.at, anchor.clock)
-      }
-    }
-
-    invariant if index > 0
-        and ran_through(marks[..index], marks[index - 1].team, start_of(0), Checkpoint {
-          leg: marks[index - 1].at.leg + 1,
-          meters: 0,
-        }) {
-      slack(race, start_of(0), 0) <= slack(race, anchor.at, anchor.clock)
     }
 
     if index > 0 and marks[index - 1].team != mark.team { anchor = Anchor { at: start_of(0) } }
@@ -203,6 +170,37 @@ fn step_problem(race: Race, from: Checkpoint, clock: Seconds, next: Mark) -> Pro
 
   if next.clock < clock { return :out_of_order }
   if Int(next.clock) - clock < race.least_seconds(from, next.at) { :too_fast } else { none }
+}
+
+// The anchor is a mark or a start of the last team in `done`, which hasn't been sent off since.
+spec fn Anchor.is_from(self, done: [Mark]) -> Bool {
+  last = done.last() else return self == Anchor { at: start_of(0) }
+  is_real = if @mark is some(mark) {
+    done.has(mark) and mark.team == last.team and mark.at == @at and mark.clock == @clock
+  } else {
+    @at.meters == 0 and @clock == 0
+  }
+
+  is_real and @at.leg <= last.at.leg and not is_sent_off_after(done, last.team, @at.leg)
+}
+
+// Since that team was last sent off, neither the gun nor an undisputed time asks more of it.
+spec fn Anchor.is_tightest(self, race: Race, done: [Mark], disputed: Set<Runner>) -> Bool {
+  last = done.last() else return true
+  limit = slack(race, @at, @clock)
+  (is_sent_off_after(done, last.team, 0) or slack(race, start_of(0), 0) <= limit)
+    and every mark in done {
+      mark.team != last.team
+        or disputed.has(mark.runner())
+        or is_sent_off_after(done, last.team, mark.at.leg)
+        or slack(race, mark.at, mark.clock) <= limit
+    }
+}
+
+spec fn is_sent_off_after(marks: [Mark], team: Int, leg: Int) -> Bool {
+  any mark in marks {
+    mark.team == team and mark.at.meters == 0 and mark.at.leg > leg
+  }
 }
 
 // How far a time is behind the fastest possible team's, in milliseconds.

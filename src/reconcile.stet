@@ -32,6 +32,8 @@ pub fn reconcile(race: Race, marks: [Mark]) -> Reconciled {
   var timings = Timings.of(race, marks)
   neighbors = clashes_along_course(race, marks)
   timings.set_aside(neighbors)
+
+  // Two times at one spot are neighbors, or have only others like them in between.
   prove every later in 0..marks.size {
     every earlier in 0..later {
       if marks[earlier].team == marks[later].team and marks[earlier].at == marks[later].at {
@@ -48,6 +50,8 @@ pub fn reconcile(race: Race, marks: [Mark]) -> Reconciled {
   // This comes last so that a leader's impossible time doesn't make everyone else late.
   late = late_handovers(timings)
   timings.set_aside(late)
+
+  // An arrival and the next group start are neighbors too, unless one of them has two times.
   prove every later in 0..marks.size {
     every earlier in 0..marks.size {
       if is_sent_off_too_late(race, marks[earlier], marks[later]) {
