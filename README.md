@@ -90,28 +90,56 @@ unknown until the contradiction is put right. The flags are for:
 
 ## What's proved
 
-- A leg time is the runner's finish minus their start, which is the gun, their group start or the
-  teammate's finish. A total is exactly the sum of the leg times so far, and is unknown just when one
-  of them is.
-- Every start, finish and road-order time that's shown was entered for that team and spot, on a line
-  that still stands, apart from the gun at 0. That no entered time or group start is overlooked is
-  only tested.
-- The standings at the end of a leg use those totals. In the standings and the road order, each team
-  appears once, in order of place, and its place is one more than the number of teams known to be
-  faster. A team whose time is unknown has no place and no gain.
-- A correction or a withdrawal strikes out just one line, and erases nothing. A refused one, or a
-  refused entry or cutoff, changes nothing.
-- Given a cutoff and where a runner was last timed, the pace is the slowest whole-second one that
-  arrives with a second to spare. Finding that cutoff and that spot is only tested.
-- No call overflows, or indexes out of range. One can still abort if memory runs out, or if C passes
-  an invalid `kind` or enum value, which is checked at run time.
+These hold for every race and every book, for calls that return. The claims are on the exported
+functions and in proved.stet, and src/possible.stet defines what's impossible or late.
+
+- **The book.** A valid race, entry, correction or cutoff is accepted and kept as given. A refused
+  call changes nothing. A correction or a withdrawal strikes out just one line, and erases nothing.
+- **Corrections.** After a correction, the legs, rankings, paces and flags are as if the right entry
+  had been made at first, and after a withdrawal, as if the line had never been written. The order
+  of the entries doesn't matter, and nor do repeats. Only the line numbers in flags can differ.
+- **Entries are used.** Every time and group start on a line that stands is shown as entered, unless
+  its runner is disputed. No other start, finish or road-order time is shown, apart from the gun at
+  0. A runner is disputed only if a flag names one of their lines, or the wave that they left in.
+- **Legs and totals.** A leg time is the runner's finish minus their start, which is the gun, their
+  group start or the teammate's finish. A total is exactly the sum of the leg times so far, and is
+  unknown just when one of them is. It's never less than the race clock at that finish, so a group
+  start that was entered never saves a team time.
+- **Rankings.** The standings use those totals, plus the current runner's time if it's partway
+  through a leg. In the standings and the road order, each team appears once, in order of place, and
+  its place is one more than the number of teams known to be faster. Its gain is how many fewer are
+  ahead than at the start of the leg, among the teams known at both ends. A team whose time is
+  unknown has no place and no gain.
+- **Flags have a cause.** What a flag says is true of the lines that it names, at the race's own
+  fastest pace and cutoffs.
+- **A flagged line gives no result.** Every runner on it is disputed. A disputed runner has no
+  finish, leg time, road-order place or pace to run, and their team has no total and no place in the
+  standings from that leg on.
+- **Nothing impossible is shown.** Among the undisputed times, no spot has two, nobody beats the
+  fastest pace by more than the clock's rounding, and nobody is sent off after the teammate arrived.
+- **No late handover is used,** at any exchange. If no group start was entered there, an undisputed
+  arrival is within the cutoff. If any was, the team is in one, or arrived no later than one. A
+  cutoff behind the leader goes by the first undisputed arrival.
+- **The pace** that `Results.pace` gives runs from the runner's furthest time to the leg's cutoff,
+  and is the slowest whole-second one that arrives with a second to spare. It's out of reach only if
+  the race's fastest pace wouldn't do, and unknown only if a time that it needs is missing or
+  disputed, or the runner may already be in.
+- **No call overflows,** or indexes out of range. One can still abort if memory runs out, or if C
+  passes an invalid `kind` or enum value, which is checked at run time.
 
 ## What's only tested
 
-Which entries are flagged, that flagged times are set aside, that a group start never saves a team
-time, the number of places gained, standings partway through a leg, and the C callers. The tests
-include made-up races whose true times are known, books of random nonsense, and a race of 2,000
-teams and 400,000 entries, which takes about 0.1 s and 70 MB.
+- Which lines a flag picks when several clash, and the order of the flags. So it's only tested that
+  one slip doesn't flag all of a team's later times.
+- Which group start closes an exchange: that a team may hand over between two waves or before a
+  start that was held back, and that a flagged group start excuses nobody.
+- The reason that's given for a refusal, the order of teams that tie, the `seconds_per_km` of a pace
+  that's out of reach, and the C callers.
 
-A wrong time that's plausible can't be detected. NOTES.md has the choices made where the spec is
-silent.
+The tests include races of many shapes against a plain model (tests/model.tests), made-up races
+whose true times are known, and books of random nonsense. A race of 2,000 teams and 400,000 entries
+is run from C, and takes about a quarter of a second and 60 MB.
+
+A wrong time that's plausible can't be detected. Nor can a forgotten group start, if the team came
+in before the exchange closed, or the book has no cutoff or group start there. NOTES.md has the
+choices made where the spec is silent.
