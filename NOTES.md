@@ -38,9 +38,9 @@
 - While a flag stands, every time of the runners that its lines are about is unknown. For a group
   start, that's every runner sent off on that leg at that time.
 - An exchange may have several group starts. A team that none of them names is flagged only if it
-  came in after the last. Once one is entered, the planned cutoff there no longer matters.
-- A group start that clashes with its own teams' times excuses nobody. The exchange closes at the
-  last one that doesn't. If all do, it closes at the last of them or the cutoff, whichever is sooner.
+  came in after the last. Once one is entered, the planned cutoff there no longer matters. But one
+  that clashes with its own teams' times excuses nobody, so the exchange closes at the last that
+  doesn't. If all do, it closes at the last of them or the cutoff, whichever is sooner.
 - A team that's already flagged on a leg isn't also flagged as late there.
 - A change of cutoff isn't a line, so it isn't in the history.
 - A pace is still given to a team that lost its own sash at an earlier group start.

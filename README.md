@@ -133,12 +133,13 @@ functions and in proved.stet, and src/possible.stet defines what's impossible or
   one slip doesn't flag all of a team's later times.
 - Which group start closes an exchange: that a team may hand over between two waves or before a
   start that was held back, and that a flagged group start excuses nobody.
+- That a leader's disputed time makes nobody late.
 - The reason that's given for a refusal, the order of teams that tie, the `seconds_per_km` of a pace
   that's out of reach, and the C callers.
 
 The tests include races of many shapes against a plain model (tests/model.tests), made-up races
 whose true times are known, and books of random nonsense. A race of 2,000 teams and 400,000 entries
-is run from C, and takes about a quarter of a second and 60 MB.
+is run from C, and takes about 0.1 s and 60 MB.
 
 A wrong time that's plausible can't be detected. Nor can a forgotten group start, if the team came
 in before the exchange closed, or the book has no cutoff or group start there. NOTES.md has the
