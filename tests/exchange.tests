@@ -113,3 +113,9 @@ test "a leader's impossible time makes nobody late" {
   book.set_cutoff(0, :behind_leader(200))
   expect book.results().flags().map(flag => flag.problem) == [:too_fast]
 }
+
+test "a group start that's impossibly early makes nobody late" {
+  results = results_of([group_start(1, 110, [2]), arrival(0, 0, 900), arrival(1, 0, 950)])
+  expect results.flags().map(flag => flag.team) == [2]
+  expect results.standings(end_of(0)).rows.map(row => row.seconds) == [900, 950, none]
+}

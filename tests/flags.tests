@@ -99,3 +99,12 @@ test "correcting or withdrawing a line clears its flag" {
   book.withdraw(2)
   expect book.results().flags() == []
 }
+
+test "a runner isn't sent off before any team could have reached the exchange" {
+  (leg, least) = each((1, i32(600)), (2, i32(1200)))
+  expect problems([group_start(leg, least, [0])]) == []
+
+  results = results_of([group_start(leg, least - 1, [0]), arrival(0, leg, 2400)])
+  expect results.flags().map(flag => (flag.line, flag.other_line)) == [(0, none)]
+  expect results.legs(0)[leg].seconds is none
+}
