@@ -32,7 +32,10 @@
 - The same time entered twice is accepted. Two different times for one spot are flagged, and the
   later entry doesn't win. If several lines give the same flagged time, the flag names the first.
 - A time is checked against the team's previous one, and then against all of its earlier times that
-  aren't disputed, back to the gun or its latest group start. So one slip doesn't flag all the rest.
+  aren't disputed, back to its latest group start, and against the gun. So one slip doesn't flag all
+  the rest.
+- A group start that's before the fastest possible team could reach the exchange is flagged, and has
+  no bearing on whether other teams were late.
 - A runner may be in a group start in the very second that the teammate arrives, or not. The entry
   decides.
 - While a flag stands, every time of the runners that its lines are about is unknown. For a group

@@ -83,7 +83,7 @@ An entry that can't belong to the race, such as one for an unknown team, is **re
 contradicts other entries or the fastest possible pace is kept and **flagged**, and its times are
 unknown until the contradiction is put right. The flags are for:
 - two different times at one spot, a time that goes backward, or a pace that's too fast
-- a runner who was sent off after the teammate had arrived
+- a runner who was sent off after the teammate had arrived, or before any team could have
 - a handover after the cutoff, or after a group start, with no group start entered for that team.
   If the officials allowed it, change the cutoff. Where others were sent off, enter a group start
   for that team at the second that it arrived.

@@ -3,7 +3,7 @@
 import ./ekiden { Book }
 import ./src/flags { Flag }
 import ./src/marks { Mark, same_marks, say_the_same, standing_marks }
-import ./src/possible { is_reachable, is_too_fast, ran_through }
+import ./src/possible { is_reachable, is_too_soon, ran_through }
 import ./src/race { Checkpoint, start_of }
 import ./src/results { Results }
 import ./src/timings { is_total_of }
@@ -156,7 +156,7 @@ pub proof fn nothing_is_set_aside_without_a_flag(book: Book, team: Int, leg: Int
 // Nobody is shown at a spot before the fastest possible team could be there, even in a group start.
 pub proof fn nobody_is_ahead_of_the_fastest_team(book: Book, team: Int, at: Checkpoint) {
   claim if book.results().timings.clock_at(team, at) is some(clock) {
-    not is_too_fast(book.race, start_of(0), 0, Mark { team, at, clock })
+    not is_too_soon(book.race, Mark { team, at, clock })
   }
 }
 

@@ -1,9 +1,8 @@
 // The cutoff at the exchange that ends a leg, and the teams that came in after it.
 
-import ./flags { Clash, is_flagged }
+import ./flags { Clash, is_early_start, is_flagged }
 import ./marks { Mark }
-import ./possible { is_accounted_for, is_arrival, is_late }
-import ./race { start_of }
+import ./possible { is_accounted_for, is_arrival, is_late, is_wave }
 import ./timings { Timings }
 
 // Returns the cutoff on the race clock, going by the arrivals that are known.
@@ -31,24 +30,13 @@ pub fn cutoff_clock(timings: Timings, leg: Int) -> Int? {
   }
 }
 
-// Returns the group starts from the exchange, which may send runners off in several waves.
-pub fn group_starts(timings: Timings, leg: Int) -> List<Mark> {
+// Returns the group starts from the exchange, which may send runners off in several waves. One
+// that's impossibly early says nothing about when the exchange closed.
+fn waves(timings: Timings, leg: Int) -> List<Mark> {
   require 0 <= leg < timings.race.legs.size
-  claim every start in result { timings.has(start) and start.at == start_of(leg + 1) }
-  claim every start: Mark {
-    if timings.has(start) and start.at == start_of(leg + 1) { result.size > 0 }
-  }
+  claim every start: Mark { result.has(start) == is_wave(start, timings, leg) }
 
-  teams = timings.race.teams()
-  prove every start: Mark {
-    if timings.has(start) and start.at == start_of(leg + 1) {
-      0 <= start.team < teams.size
-        and teams[start.team] == start.team
-        and timings.entered(teams[start.team], start_of(leg + 1)) is not none
-    }
-  }
-
-  teams.filter_map(team => timings.entered(team, start_of(leg + 1)))
+  timings.group_starts(leg + 1).filter(start => not is_early_start(timings.race, start))
 }
 
 // The last second for a handover, and the group start that set it, unless the cutoff did.
@@ -66,7 +54,7 @@ fn closing_of(timings: Timings, leg: Int) -> Closing? {
   }
 
   // When the runners really left counts for more than when they were due to.
-  starts = group_starts(timings, leg)
+  starts = waves(timings, leg)
   if last_wave(starts.filter(start => not timings.is_flagged_start(start))) is some(closing) {
     return closing
   }

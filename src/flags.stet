@@ -3,7 +3,7 @@
 import ./entry { Line }
 import ./marks { Mark, Runner, first_lines, is_in_order }
 import ./possible {
-  disputes_two_times, is_impossible, is_reachable, is_sent_off_too_late, is_too_fast,
+  disputes_two_times, is_impossible, is_reachable, is_sent_off_too_late, is_too_fast, is_too_soon,
 }
 import ./race { Checkpoint, Race, Seconds, start_of }
 
@@ -14,6 +14,7 @@ pub table Problem         | wording: Str {
   already_arrived         | "the runner was sent off after the teammate had arrived"
   left_out_of_group_start | "the runner came in after a group start that doesn't name the team"
   no_group_start          | "the runner came in after the cutoff, but no group start was entered"
+  sent_off_too_soon       | "the runner was sent off before any team could have reached the exchange"
 }
 
 // Returns a sentence to show to the timekeeper. It needn't be freed.
@@ -75,6 +76,32 @@ pub fn flags_for(clashes: [Clash], lines: [Line]) -> List<Flag> {
   })
 }
 
+// Nobody is trailing yet if not even the fastest possible team could be in.
+pub fn is_early_start(race: Race, mark: Mark) -> Bool {
+  proved require race.covers(mark.at)
+  claim result == (mark.at.meters == 0 and is_too_soon(race, mark))
+
+  mark.is_group_start() and mark.clock < race.least_seconds(start_of(0), mark.at)
+}
+
+// Finds the group starts that can't be right, whatever else is in the book.
+pub fn early_starts(race: Race, marks: [Mark]) -> List<Clash> {
+  proved require every mark in marks { mark.fits(race) }
+  claim every clash in result { clash.is_among(marks) and is_impossible(clash, race, marks) }
+  claim every mark in marks {
+    if mark.at.meters == 0 and is_too_soon(race, mark) { is_flagged(mark, result) }
+  }
+
+  var clashes = List<Clash>()
+  for mark in marks {
+    if is_early_start(race, mark) {
+      clashes.push(Clash { problem: :sent_off_too_soon, mark, other: none })
+    }
+  }
+
+  clashes
+}
+
 // Compares each mark with the same team's previous one. `marks` is in `standing_marks` order.
 pub fn clashes_along_course(race: Race, marks: [Mark]) -> List<Clash> {
   proved require is_in_order(marks) and every mark in marks { mark.fits(race) }
@@ -116,6 +143,10 @@ data Anchor { at: Checkpoint, clock: Seconds = 0, mark: Mark? = none }
 pub fn clashes_further_back(race: Race, marks: [Mark], disputed: Set<Runner>) -> List<Clash> {
   proved require is_in_order(marks) and every mark in marks { mark.fits(race) }
   proved require disputes_two_times(marks, disputed)
+  proved require every mark in marks {
+    if mark.at.meters == 0 and is_too_soon(race, mark) { disputed.has(mark.runner()) }
+  }
+
   claim every clash in result { clash.is_among(marks) and is_impossible(clash, race, marks) }
   claim every mark in marks {
     disputed.has(mark.runner())
@@ -133,17 +164,16 @@ pub fn clashes_further_back(race: Race, marks: [Mark], disputed: Set<Runner>) ->
         or is_reachable(done, race, marks, disputed)
     }
 
-    if index > 0 and marks[index - 1].team != mark.team { anchor = Anchor { at: start_of(0) } }
-    here = Anchor { at: mark.at, clock: mark.clock, mark }
-    if disputed.has(mark.runner()) {
-      // Whenever this runner was really sent off, it wasn't before the gun.
-      if mark.is_group_start() { anchor = Anchor { at: mark.at } }
-    } else if mark.is_group_start() {
-      anchor = here
-    } else if step_problem(race, anchor.at, anchor.clock, mark) is some(problem) {
+    // A runner who's sent off owes nothing to the team's earlier times, but the gun still counts.
+    if mark.is_group_start() or (index > 0 and marks[index - 1].team != mark.team) {
+      anchor = Anchor { at: start_of(0) }
+    }
+
+    if disputed.has(mark.runner()) { continue }
+    if step_problem(race, anchor.at, anchor.clock, mark) is some(problem) {
       clashes.push(Clash { problem, mark, other: anchor.mark })
     } else if (i128(mark.clock) - anchor.clock) * 1000 >= race.least_millis(anchor.at, mark.at) {
-      anchor = here
+      anchor = Anchor { at: mark.at, clock: mark.clock, mark }
     }
   }
 
@@ -172,29 +202,28 @@ fn step_problem(race: Race, from: Checkpoint, clock: Seconds, next: Mark) -> Pro
   if Int(next.clock) - clock < race.least_seconds(from, next.at) { :too_fast } else { none }
 }
 
-// The anchor is a mark or a start of the last team in `done`, which hasn't been sent off since.
+// The anchor is the gun, or a mark of the last team in `done`, which hasn't been sent off since.
 spec fn Anchor.is_from(self, done: [Mark]) -> Bool {
-  last = done.last() else return self == Anchor { at: start_of(0) }
-  is_real = if @mark is some(mark) {
-    done.has(mark) and mark.team == last.team and mark.at == @at and mark.clock == @clock
-  } else {
-    @at.meters == 0 and @clock == 0
-  }
-
-  is_real and @at.leg <= last.at.leg and not is_sent_off_after(done, last.team, @at.leg)
+  mark = @mark else return self == Anchor { at: start_of(0) }
+  last = done.last() else return false
+  done.has(mark)
+    and mark.team == last.team
+    and mark.at == @at
+    and mark.clock == @clock
+    and @at.leg <= last.at.leg
+    and not is_sent_off_after(done, last.team, @at.leg)
 }
 
-// Since that team was last sent off, neither the gun nor an undisputed time asks more of it.
+// Neither the gun nor an undisputed time since that team was last sent off asks more of it.
 spec fn Anchor.is_tightest(self, race: Race, done: [Mark], disputed: Set<Runner>) -> Bool {
   last = done.last() else return true
   limit = slack(race, @at, @clock)
-  (is_sent_off_after(done, last.team, 0) or slack(race, start_of(0), 0) <= limit)
-    and every mark in done {
-      mark.team != last.team
-        or disputed.has(mark.runner())
-        or is_sent_off_after(done, last.team, mark.at.leg)
-        or slack(race, mark.at, mark.clock) <= limit
-    }
+  slack(race, start_of(0), 0) <= limit and every mark in done {
+    mark.team != last.team
+      or disputed.has(mark.runner())
+      or is_sent_off_after(done, last.team, mark.at.leg)
+      or slack(race, mark.at, mark.clock) <= limit
+  }
 }
 
 spec fn is_sent_off_after(marks: [Mark], team: Int, leg: Int) -> Bool {

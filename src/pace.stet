@@ -1,6 +1,6 @@
 // The pace that gets a runner to the exchange before the cutoff.
 
-import ./exchange { cutoff_clock, group_starts, is_cutoff }
+import ./exchange { cutoff_clock, is_cutoff }
 import ./marks { Mark }
 import ./race { Meters, Seconds, SecondsPerKm }
 import ./timings { Timings }
@@ -35,7 +35,7 @@ pub fn pace_of(timings: Timings, team: Int, leg: Int) -> Pace {
   if race.legs[leg].cutoff is :no_cutoff { return :no_cutoff }
 
   // A team that a group start doesn't name has presumably come in, though its time hasn't.
-  if is_in_untimed(timings, team, leg) or not group_starts(timings, leg).is_empty() {
+  if is_in_untimed(timings, team, leg) or not timings.group_starts(leg + 1).is_empty() {
     return :unknown
   }
 

@@ -17,6 +17,9 @@ pub spec fn is_too_fast(race: Race, from: Checkpoint, clock: Int, mark: Mark) ->
   (mark.clock + 1 - clock) * 1000 <= race.best_millis(mark.at) - race.best_millis(from)
 }
 
+// Not even the fastest possible team could be at that spot by then.
+pub spec fn is_too_soon(race: Race, mark: Mark) -> Bool { is_too_fast(race, start_of(0), 0, mark) }
+
 // The clash's marks can't both be true, for the reason that it gives.
 pub spec fn is_impossible(clash: Clash, race: Race, marks: [Mark]) -> Bool {
   mark = clash.mark
@@ -27,14 +30,11 @@ pub spec fn is_impossible(clash: Clash, race: Race, marks: [Mark]) -> Bool {
       :too_fast => ran_through(marks, mark.team, other.at, mark.at)
         and is_too_fast(race, other.at, other.clock, mark)
       :already_arrived => is_sent_off_too_late(race, other, mark)
-      :left_out_of_group_start | :no_group_start => false
+      :left_out_of_group_start | :no_group_start | :sent_off_too_soon => false
     }
   } else {
-    // Nobody starts a leg before the gun.
-    clash.problem is :too_fast and any leg in 0..race.legs.size {
-      ran_through(marks, mark.team, start_of(leg), mark.at)
-        and is_too_fast(race, start_of(leg), 0, mark)
-    }
+    is_too_soon(race, mark)
+      and clash.problem == if mark.at.meters == 0 { :sent_off_too_soon } else { :too_fast }
   }
 }
 
@@ -42,13 +42,12 @@ pub spec fn is_impossible(clash: Clash, race: Race, marks: [Mark]) -> Bool {
 pub spec fn is_late(clash: Clash, timings: Timings) -> Bool {
   mark = clash.mark
   is_arrival(timings.race, mark)
-    and not (any start: Mark {
-      timings.has(start) and start.team == mark.team and start.at == start_of(mark.at.leg + 1)
-    })
+    and not is_sent_off(mark, timings)
     and if clash.other is some(start) {
       clash.problem is :left_out_of_group_start
         and start.at == start_of(mark.at.leg + 1)
         and start.clock < mark.clock
+        and not is_too_soon(timings.race, start)
     } else {
       clash.problem is :no_group_start and match timings.race.legs[mark.at.leg].cutoff {
         :no_cutoff => false
@@ -60,6 +59,13 @@ pub spec fn is_late(clash: Clash, timings: Timings) -> Bool {
     }
 }
 
+// A group start names the runner that this one was to hand over to.
+pub spec fn is_sent_off(arrival: Mark, timings: Timings) -> Bool {
+  any start: Mark {
+    timings.has(start) and start.team == arrival.team and start.at == start_of(arrival.at.leg + 1)
+  }
+}
+
 // The mark is at an exchange.
 pub spec fn is_arrival(race: Race, mark: Mark) -> Bool {
   0 <= mark.at.leg < race.legs.size - 1 and mark.at.meters == race.legs[mark.at.leg].meters
@@ -68,15 +74,13 @@ pub spec fn is_arrival(race: Race, mark: Mark) -> Bool {
 // Nobody would have had to run too fast to reach this mark, from the gun or from an undisputed
 // mark.
 pub spec fn is_reachable(mark: Mark, race: Race, marks: [Mark], disputed: Set<Runner>) -> Bool {
-  not (ran_through(marks, mark.team, start_of(0), mark.at)
-      and is_too_fast(race, start_of(0), 0, mark))
-    and every earlier in marks {
-      if earlier.team == mark.team
-          and not disputed.has(earlier.runner())
-          and ran_through(marks, mark.team, earlier.at, mark.at) {
-        not is_too_fast(race, earlier.at, earlier.clock, mark)
-      }
+  not is_too_soon(race, mark) and every earlier in marks {
+    if earlier.team == mark.team
+        and not disputed.has(earlier.runner())
+        and ran_through(marks, mark.team, earlier.at, mark.at) {
+      not is_too_fast(race, earlier.at, earlier.clock, mark)
     }
+  }
 }
 
 // The runner was sent off, though the teammate had already arrived.
@@ -110,15 +114,18 @@ pub spec fn disputes_two_times(marks: [Mark], disputed: Set<Runner>) -> Bool {
   }
 }
 
+// The mark is a group start from the exchange at the end of `leg`, and isn't impossible by itself.
+pub spec fn is_wave(start: Mark, timings: Timings, leg: Int) -> Bool {
+  timings.has(start) and start.at == start_of(leg + 1) and not is_too_soon(timings.race, start)
+}
+
 // Nothing shows that this team's next runner should have left before it arrived, or else the book
 // has that runner's group start. Once any group start is entered there, the cutoff doesn't count.
 pub spec fn is_accounted_for(arrival: Mark, timings: Timings) -> Bool {
-  exchange = start_of(arrival.at.leg + 1)
-  if any start: Mark { timings.has(start) and start.at == exchange } {
+  if is_sent_off(arrival, timings) { return true }
+  if any start: Mark { is_wave(start, timings, arrival.at.leg) } {
     return any start: Mark {
-      timings.has(start)
-        and start.at == exchange
-        and (start.team == arrival.team or arrival.clock <= start.clock)
+      is_wave(start, timings, arrival.at.leg) and arrival.clock <= start.clock
     }
   }
 

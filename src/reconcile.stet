@@ -1,7 +1,7 @@
 // Decides which marks can be relied on.
 
 import ./exchange { late_handovers }
-import ./flags { Clash, clashes_along_course, clashes_further_back }
+import ./flags { Clash, clashes_along_course, clashes_further_back, early_starts }
 import ./marks { Mark, Runner, is_in_order }
 import ./possible {
   has_no_late_handover, is_impossible, is_late, is_possible, is_sent_off_too_late,
@@ -30,8 +30,8 @@ pub fn reconcile(race: Race, marks: [Mark]) -> Reconciled {
   }
 
   var timings = Timings.of(race, marks)
-  neighbors = clashes_along_course(race, marks)
-  timings.set_aside(neighbors)
+  plain = early_starts(race, marks) + clashes_along_course(race, marks)
+  timings.set_aside(plain)
 
   // Two times at one spot are neighbors, or have only others like them in between.
   prove every later in 0..marks.size {
@@ -67,5 +67,5 @@ pub fn reconcile(race: Race, marks: [Mark]) -> Reconciled {
       or marks[later - 1].at == marks[later].at
   }
 
-  Reconciled { timings, clashes: neighbors + distant + late }
+  Reconciled { timings, clashes: plain + distant + late }
 }

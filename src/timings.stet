@@ -130,6 +130,25 @@ pub fn Timings.was_sent_off(self, team: Int, leg: Int) -> Bool {
   @entered(team, start_of(leg)) is not none
 }
 
+// Returns every time that was entered for a runner being sent off on `leg`, even if it's disputed.
+pub fn Timings.group_starts(self, leg: Int) -> List<Mark> {
+  claim every mark: Mark {
+    result.has(mark) == (@has(mark) and mark.at == start_of(leg))
+  }
+
+  var starts = List<Mark>()
+  for team in 0..@race.team_count {
+    invariant every mark: Mark {
+      starts.has(mark) == (@has(mark) and mark.at == start_of(leg) and mark.team < team)
+    }
+
+    marks = @marks.get(Runner { team, leg }) else continue
+    starts += marks.filter(mark => mark.is_group_start())
+  }
+
+  starts
+}
+
 // Returns the time that was entered for a spot, unless it's disputed.
 pub fn Timings.clock_at(self, team: Int, at: Checkpoint) -> Seconds? {
   if @is_disputed(team, at.leg) { none } else { @entered(team, at)?.clock }

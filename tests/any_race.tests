@@ -157,7 +157,14 @@ test "no two times that are shown need a runner who's too fast" (seed: u64) {
     for team in 0..book.race.team_count {
       var shown: List<(Int, Int)> = [(0, 0)], leg_start = 0
       for leg, row in results.legs(team) {
-        if row.was_sent_off { shown = [(leg_start, Int(row.start else 0))] }
+        if row.was_sent_off {
+          shown = [(0, 0)]
+          if row.start is some(start) {
+            expect start >= least_clock(book.race, leg, 0)
+            shown.push((leg_start, Int(start)))
+          }
+        }
+
         for meters in spots(book.race.legs[leg]) {
           rows = results.road_order(Checkpoint { leg, meters: i32(meters) }).rows
           clock = rows.first_where(each => each.team == team)?.seconds else continue

@@ -72,9 +72,9 @@ test "a flagged time doesn't vouch for an impossible one after it" {
 }
 
 test "after a flagged group start, a time is flagged only if no start would explain it" {
-  starts = [group_start(1, 5000, [0]), group_start(1, 0, [0]), passing(0, 1, 1, 0)]
-  expect problems(starts + [arrival(0, 2, 1199)]) == [:two_times, :out_of_order, :too_fast]
-  expect problems(starts + [arrival(0, 2, 1200)]) == [:two_times, :out_of_order]
+  starts = [group_start(1, 5000, [0]), group_start(1, 600, [0]), passing(0, 1, 1, 600)]
+  expect problems(starts + [arrival(0, 2, 1799)]) == [:two_times, :out_of_order, :too_fast]
+  expect problems(starts + [arrival(0, 2, 1800)]) == [:two_times, :out_of_order]
 }
 
 test "one time that's far too late doesn't flag all that follow it" {
@@ -105,6 +105,7 @@ test "a runner isn't sent off before any team could have reached the exchange" {
   expect problems([group_start(leg, least, [0])]) == []
 
   results = results_of([group_start(leg, least - 1, [0]), arrival(0, leg, 2400)])
-  expect results.flags().map(flag => (flag.line, flag.other_line)) == [(0, none)]
+  expect results.flags()
+    == [Flag { problem: :sent_off_too_soon, team: 0, leg, line: 0, other_line: none }]
   expect results.legs(0)[leg].seconds is none
 }

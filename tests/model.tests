@@ -39,6 +39,9 @@ pub fn Model.new(team_count: Int, legs: [Leg], fastest_pace: Int, lines: [Line])
   }
 
   model.times.sort_by(time => (time.team, time.leg, time.meters, time.clock))
+  model.findings += model.times
+    .filter(time => model.is_early_start(time))
+    .map(time => Finding { problem: :sent_off_too_soon, time, other: none })
   model.findings += model.times.filter_map(time => model.against_previous(time))
   model.findings += model.times.filter_map(time => model.against_undisputed(time))
   model.findings += model.times
@@ -65,7 +68,11 @@ fn Model.best_millis(self, time: Time) -> Int {
 }
 
 // A time that's on no line, and that nobody could have started before.
-fn gun(leg: Int) -> Time { Time { team: -1, leg, meters: 0, clock: 0, line: -1 } }
+const gun = Time { team: -1, leg: 0, meters: 0, clock: 0, line: -1 }
+
+fn Model.is_early_start(self, time: Time) -> Bool {
+  time.meters == 0 and (time.clock + 1) * 1000 <= @best_millis(time)
+}
 
 fn Model.against(self, from: Time, time: Time) -> Finding? {
   problem: Problem = if (from.leg, from.meters) == (time.leg, time.meters) {
@@ -88,7 +95,7 @@ fn Model.against(self, from: Time, time: Time) -> Finding? {
 }
 
 fn Model.against_previous(self, time: Time) -> Finding? {
-  @against(@earlier(time).last() else gun(0), time)
+  @against(@earlier(time).last() else gun, time)
 }
 
 fn Model.against_undisputed(self, time: Time) -> Finding? {
@@ -96,7 +103,7 @@ fn Model.against_undisputed(self, time: Time) -> Finding? {
   first_leg = @earlier(time).last_where(other => other.meters == 0)?.leg else 0
   sound = @earlier(time)
     .filter(other => other.leg >= first_leg and not @is_disputed(other.team, other.leg))
-  by_slack = ([gun(first_leg)] + sound).sorted_by(other => other.clock * 1000 - @best_millis(other))
+  by_slack = ([gun] + sound).sorted_by(other => other.clock * 1000 - @best_millis(other))
   @against(try by_slack.last(), time)
 }
 
@@ -104,7 +111,9 @@ fn Model.against_closing(self, time: Time) -> Finding? {
   if not @is_arrival(time) or @is_disputed(time.team, time.leg) { return none }
   if @was_sent_off(time.team, time.leg + 1) { return none }
 
-  starts = @times.filter(other => other.leg == time.leg + 1 and other.meters == 0)
+  starts = @times.filter(
+    other => other.leg == time.leg + 1 and other.meters == 0 and not @is_early_start(other)
+  )
   sound = starts.filter(start => not @is_flagged_wave(start))
   wave = (if sound.is_empty() { starts } else { sound }).max_by(start => start.clock)
   cutoff = if sound.is_empty() { @cutoff(time.leg) } else { none }

@@ -89,11 +89,12 @@ static void test_extreme_numbers(void) {
   assert(pace.kind == ekiden_Pace_needed && pace.needed.seconds_per_km == (INT32_MAX - 1LL) * 1000);
   ekiden_drop_Results(&results);
 
-  enter(&book, group_start(1, 0, sent_off, 1));
+  int32_t soonest = (int32_t)((int64_t)INT32_MAX * ekiden_usual_fastest_pace / 1000);
+  enter(&book, group_start(1, soonest, sent_off, 1));
   enter(&book, passing(0, 1, INT32_MAX, INT32_MAX));
   ekiden_Book_results(&book, &results);
   ekiden_LegResultList rows = ekiden_Results_legs(&results, 0).ok;
-  assert(HAS(rows.data[1].total, 2LL * INT32_MAX) && !rows.data[2].total.is_some);
+  assert(HAS(rows.data[1].total, 2LL * INT32_MAX - soonest) && !rows.data[2].total.is_some);
   ekiden_drop_LegResultList(&rows);
   ekiden_drop_Results(&results);
   ekiden_drop_Book(&book);
