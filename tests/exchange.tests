@@ -119,3 +119,21 @@ test "a group start that's impossibly early makes nobody late" {
   expect results.flags().map(flag => flag.team) == [2]
   expect results.standings(end_of(0)).rows.map(row => row.seconds) == [900, 950, none]
 }
+
+test "a leader who left in a flagged group start makes nobody late" {
+  var book = book_of([
+    arrival(0, 0, 1000),
+    arrival(1, 0, 1101),
+    group_start(1, 1100, [2]),
+    arrival(2, 1, 1800),
+    arrival(0, 1, 2050),
+  ])
+
+  book.set_cutoff(1, :behind_leader(200))
+  expect book.results().legs(2)[1].finish is none
+  expect book.results().flags().map(flag => flag.problem) == [:left_out_of_group_start]
+  expect book.results().legs(0)[1].total == 2050
+
+  _ = book.correct(2, group_start(1, 1100, [1, 2]))
+  expect book.results().flags().map(flag => flag.problem) == [:no_group_start]
+}
