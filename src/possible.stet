@@ -53,7 +53,10 @@ pub spec fn is_late(clash: Clash, timings: Timings) -> Bool {
         :no_cutoff => false
         :at(clock) => mark.clock > clock
         :behind_leader(gap) => any leader: Mark {
-          timings.has(leader) and leader.at == mark.at and mark.clock > leader.clock + gap
+          timings.has(leader)
+            and not timings.disputed.has(leader.runner())
+            and leader.at == mark.at
+            and mark.clock > leader.clock + gap
         }
       }
     }
