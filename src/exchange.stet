@@ -1,8 +1,8 @@
 // The cutoff at the exchange that ends a leg, and the teams that came in after it.
 
-import ./flags { Clash, is_early_start, is_flagged }
-import ./marks { Mark }
-import ./possible { is_accounted_for, is_arrival, is_late, is_wave }
+import ./flags { Clash, Problem, is_early_start, is_flagged }
+import ./marks { Mark, Runner }
+import ./possible { has_no_late_handover, is_accounted_for, is_handover, is_late, is_wave }
 import ./timings { Timings }
 
 // Returns the cutoff on the race clock, going by the arrivals that are known.
@@ -53,6 +53,10 @@ fn closing_of(timings: Timings, leg: Int) -> Closing? {
     }
   }
 
+  claim if result is some(closing) and closing.group_start is none {
+    cutoff_clock(timings, leg) == closing.clock
+  }
+
   // When the runners really left counts for more than when they were due to.
   starts = waves(timings, leg)
   if last_wave(starts.filter(start => not timings.is_flagged_start(start))) is some(closing) {
@@ -72,51 +76,123 @@ fn last_wave(starts: [Mark]) -> Closing? {
   Closing { clock: last.clock, group_start: last }
 }
 
-// Finds the handovers that were made after the next runner should have left. If such a team was
-// sent off and nobody entered that, its total would come out too short.
-pub fn late_handovers(timings: Timings) -> List<Clash> {
+// Flags the late handovers and sets them aside. It takes the exchanges in order, since a flag at
+// one can put the leader at the next in doubt.
+pub fn set_aside_late(edit timings: Timings) -> List<Clash> {
   proved require timings.uses_all()
-  claim every clash in result {
-    timings.has(clash.mark) and if clash.other is some(other) { timings.has(other) }
-  }
-
-  claim every clash in result { is_late(clash, timings) }
-  claim every mark: Mark {
-    if is_arrival(timings.race, mark) { is_checked(mark, timings, result) }
-  }
+  claim timings.follows(old timings, result) and timings.uses_all()
+  claim every clash in result { timings.has_marks_of(clash) and is_late(clash, timings) }
+  claim has_no_late_handover(timings)
 
   var clashes = List<Clash>()
   for leg in 0..timings.race.legs.size - 1 {
-    invariant every mark: Mark {
-      if is_arrival(timings.race, mark) and mark.at.leg < leg { is_checked(mark, timings, clashes) }
+    invariant timings.follows(old timings, clashes) and timings.uses_all()
+    invariant every clash in clashes {
+      clash.mark.at.leg < leg and timings.has_marks_of(clash) and is_late(clash, timings)
     }
 
-    closing = closing_of(timings, leg) else continue
-    for team in 0..timings.race.team_count {
-      invariant every mark: Mark {
-        if is_arrival(timings.race, mark)
-            and (mark.at.leg < leg or (mark.at.leg == leg and mark.team < team)) {
-          is_checked(mark, timings, clashes)
-        }
-      }
+    invariant every mark: Mark {
+      if mark.at.leg < leg and is_handover(mark, timings) { is_accounted_for(mark, timings) }
+    }
 
-      if timings.was_sent_off(team, leg + 1) or timings.is_disputed(team, leg) { continue }
-      mark = timings.entered(team, timings.race.end_of(leg)) else continue
-      if mark.clock > closing.clock {
-        clashes.push(Clash {
-          problem: if closing.group_start is none {
-            :no_group_start
-          } else {
-            :left_out_of_group_start
-          },
-          mark,
-          other: closing.group_start,
-        })
-      }
+    clashes += set_aside_late_at(edit timings, leg)
+  }
+
+  clashes
+}
+
+fn set_aside_late_at(edit timings: Timings, leg: Int) -> List<Clash> {
+  require 0 <= leg < timings.race.legs.size - 1
+  proved require timings.uses_all()
+  claim timings.follows(old timings, result) and timings.uses_all()
+  claim every clash in result {
+    clash.mark.at.leg == leg and timings.has_marks_of(clash) and is_late(clash, timings)
+  }
+
+  claim every mark: Mark {
+    if mark.at.leg == leg and is_handover(mark, timings) { is_accounted_for(mark, timings) }
+  }
+
+  // Nothing changes at the exchanges before this one.
+  claim every runner: Runner {
+    if runner.leg < leg {
+      timings.disputed.has(runner) == (old timings).disputed.has(runner)
+    }
+  }
+
+  late = late_handovers(timings, leg)
+  if not late.is_empty() { timings.set_aside(late) }
+  late
+}
+
+// Finds the handovers that were made after the next runner should have left. If such a team was
+// sent off and nobody entered that, its total would come out too short.
+fn late_handovers(timings: Timings, leg: Int) -> List<Clash> {
+  require 0 <= leg < timings.race.legs.size - 1
+  proved require timings.uses_all()
+  claim every clash in result {
+    clash.mark.at.leg == leg and timings.has_marks_of(clash) and is_late(clash, timings)
+  }
+
+  // Nobody is late for the cutoff if the leader is flagged too.
+  claim every clash in result {
+    if clash.other is none {
+      cutoff_clock(timings, leg) is some(cutoff)
+        and every each in result { each.mark.clock > cutoff }
+    }
+  }
+
+  claim every mark: Mark {
+    if mark.at.leg == leg and is_handover(mark, timings) {
+      is_flagged(mark, result) or is_accounted_for(mark, timings)
+    }
+  }
+
+  var clashes = List<Clash>()
+  closing = closing_of(timings, leg) else return clashes
+  problem: Problem = if closing.group_start is none {
+    :no_group_start
+  } else {
+    :left_out_of_group_start
+  }
+
+  arrivals = handovers(timings, leg)
+  for index, mark in arrivals {
+    invariant every clash in clashes {
+      clash.mark.clock > closing.clock and clash.other == closing.group_start
+    }
+
+    invariant every done in arrivals[..index] {
+      done.clock <= closing.clock or is_flagged(done, clashes)
+    }
+
+    if mark.clock > closing.clock {
+      clashes.push(Clash { problem, mark, other: closing.group_start })
     }
   }
 
   clashes
+}
+
+// Returns the arrivals that the book would take as the start of the team's next leg.
+fn handovers(timings: Timings, leg: Int) -> List<Mark> {
+  require 0 <= leg < timings.race.legs.size - 1
+  proved require timings.uses_all()
+  claim every mark: Mark {
+    result.has(mark) == (mark.at.leg == leg and is_handover(mark, timings))
+  }
+
+  var arrivals = List<Mark>()
+  for team in 0..timings.race.team_count {
+    invariant every mark: Mark {
+      arrivals.has(mark) == (mark.team < team and mark.at.leg == leg and is_handover(mark, timings))
+    }
+
+    if timings.was_sent_off(team, leg + 1) or timings.is_disputed(team, leg) { continue }
+    if timings.entered(team, timings.race.end_of(leg)) is some(mark) { arrivals.push(mark) }
+  }
+
+  arrivals
 }
 
 // The clock is the leg's fixed cutoff, or is its gap behind the first arrival that's known.
@@ -132,11 +208,4 @@ pub spec fn is_cutoff(timings: Timings, leg: Int, clock: Int) -> Bool {
         if timings.finish(team, leg) is some(arrival) { clock <= arrival + gap }
       }
   }
-}
-
-spec fn is_checked(arrival: Mark, timings: Timings, clashes: [Clash]) -> Bool {
-  not timings.has(arrival)
-    or timings.disputed.has(arrival.runner())
-    or is_flagged(arrival, clashes)
-    or is_accounted_for(arrival, timings)
 }

@@ -63,7 +63,7 @@ pub spec fn is_late(clash: Clash, timings: Timings) -> Bool {
 }
 
 // A group start names the runner that this one was to hand over to.
-pub spec fn is_sent_off(arrival: Mark, timings: Timings) -> Bool {
+spec fn is_sent_off(arrival: Mark, timings: Timings) -> Bool {
   any start: Mark {
     timings.has(start) and start.team == arrival.team and start.at == start_of(arrival.at.leg + 1)
   }
@@ -122,10 +122,9 @@ pub spec fn is_wave(start: Mark, timings: Timings, leg: Int) -> Bool {
   timings.has(start) and start.at == start_of(leg + 1) and not is_too_soon(timings.race, start)
 }
 
-// Nothing shows that this team's next runner should have left before it arrived, or else the book
-// has that runner's group start. Once any group start is entered there, the cutoff doesn't count.
+// Nothing shows that this team's next runner should have left before it arrived. Once any group
+// start is entered there, the cutoff doesn't count.
 pub spec fn is_accounted_for(arrival: Mark, timings: Timings) -> Bool {
-  if is_sent_off(arrival, timings) { return true }
   if any start: Mark { is_wave(start, timings, arrival.at.leg) } {
     return any start: Mark {
       is_wave(start, timings, arrival.at.leg) and arrival.clock <= start.clock
@@ -146,12 +145,16 @@ pub spec fn is_accounted_for(arrival: Mark, timings: Timings) -> Bool {
   }
 }
 
+// The book takes this arrival as the start of the team's next leg.
+pub spec fn is_handover(mark: Mark, timings: Timings) -> Bool {
+  timings.has(mark)
+    and is_arrival(timings.race, mark)
+    and not timings.disputed.has(mark.runner())
+    and not is_sent_off(mark, timings)
+}
+
 pub spec fn has_no_late_handover(timings: Timings) -> Bool {
   every mark: Mark {
-    if timings.has(mark)
-        and is_arrival(timings.race, mark)
-        and not timings.disputed.has(mark.runner()) {
-      is_accounted_for(mark, timings)
-    }
+    if is_handover(mark, timings) { is_accounted_for(mark, timings) }
   }
 }

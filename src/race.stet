@@ -28,6 +28,9 @@ pub type Race {
 }
   claim @team_count >= 1 and 1 <= @legs.size <= max_legs and @fastest_pace >= 1
   claim every leg in @legs { leg.meters >= 1 }
+  claim every leg in @legs {
+    if leg.cutoff is :behind_leader(gap) { gap >= 0 }
+  }
 
 pub fn Race.new(team_count: i32, legs: [Leg], fastest_pace: SecondsPerKm) -> Race fails Refusal {
   if team_count < 1 { fail :no_teams }

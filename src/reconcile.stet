@@ -1,6 +1,6 @@
 // Decides which marks can be relied on.
 
-import ./exchange { late_handovers }
+import ./exchange { set_aside_late }
 import ./flags { Clash, clashes_along_course, clashes_further_back, early_starts }
 import ./marks { Mark, Runner, is_in_order }
 import ./possible {
@@ -48,8 +48,7 @@ pub fn reconcile(race: Race, marks: [Mark]) -> Reconciled {
   timings.set_aside(distant)
 
   // This comes last so that a leader's impossible time doesn't make everyone else late.
-  late = late_handovers(timings)
-  timings.set_aside(late)
+  late = set_aside_late(edit timings)
 
   // An arrival and the next group start are neighbors too, unless one of them has two times.
   prove every later in 0..marks.size {

@@ -63,13 +63,21 @@ pub spec fn Timings.is_in_doubt(self, runner: Runner, clashes: [Clash]) -> Bool 
   }
 }
 
+pub spec fn Timings.has_marks_of(self, clash: Clash) -> Bool {
+  @has(clash.mark) and if clash.other is some(other) { @has(other) }
+}
+
+// These are the timings `before`, with just the runners that `clashes` are about set aside too.
+pub spec fn Timings.follows(self, before: Timings, clashes: [Clash]) -> Bool {
+  @race == before.race and identical(@marks, before.marks) and every runner: Runner {
+    @disputed.has(runner) == (before.disputed.has(runner) or @is_in_doubt(runner, clashes))
+  }
+}
+
 // Nothing says which of two clashing lines is wrong, or whether the runner's other times share the
 // mistake. So all of them are set aside, and a flagged group start is set aside for everyone in it.
 pub fn Timings.set_aside(edit self, clashes: [Clash]) {
-  claim @race == old @race and identical(@marks, old @marks)
-  claim every runner: Runner {
-    @disputed.has(runner) == ((old @disputed).has(runner) or @is_in_doubt(runner, clashes))
-  }
+  claim @follows(old self, clashes)
 
   flagged = flagged_marks(clashes)
   @disputed.extend(flagged.map(mark => mark.runner()))

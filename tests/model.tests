@@ -44,9 +44,12 @@ pub fn Model.new(team_count: Int, legs: [Leg], fastest_pace: Int, lines: [Line])
     .map(time => Finding { problem: :sent_off_too_soon, time, other: none })
   model.findings += model.times.filter_map(time => model.against_previous(time))
   model.findings += model.times.filter_map(time => model.against_undisputed(time))
-  model.findings += model.times
-    .sorted_by(time => time.leg)
-    .filter_map(time => model.against_closing(time))
+  for leg in 0..legs.size {
+    model.findings += model.times
+      .filter(time => time.leg == leg)
+      .filter_map(time => model.against_closing(time))
+  }
+
   model
 }
 
