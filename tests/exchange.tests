@@ -137,3 +137,43 @@ test "a leader who left in a flagged group start makes nobody late" {
   _ = book.correct(2, group_start(1, 1100, [1, 2]))
   expect book.results().flags().map(flag => flag.problem) == [:no_group_start]
 }
+
+test "a group start that's flagged for leaving a team out excuses no other team" {
+  var book = book_of(
+    [
+      group_start(1, 1300, [2]),
+      arrival(0, 0, 900),
+      arrival(1, 0, 1200),
+      arrival(3, 0, 1380),
+      arrival(0, 1, 2100),
+      arrival(1, 1, 2040),
+    ],
+    4,
+  )
+
+  book.set_cutoff(0, each(:at(1100), :behind_leader(200)))
+  expect book.results().flags() == [
+    Flag { problem: :no_group_start, team: 1, leg: 0, line: 2, other_line: none },
+    Flag { problem: :left_out_of_group_start, team: 3, leg: 0, line: 3, other_line: 0 },
+  ]
+  expect book.results().standings(end_of(1)).rows.map(row => row.seconds)
+    == [2100, none, none, none]
+
+  // Either the start was held back, or it was on time and left both teams out.
+  (right, total) =
+    each((group_start(1, 1300, [2, 3]), 2040), (group_start(1, 1100, [1, 2, 3]), 2140))
+  _ = book.correct(0, right)
+  expect book.results().flags() == []
+  expect book.results().legs(1)[1].total == total
+}
+
+test "a second, later time for a group start doesn't excuse a team that it left out" {
+  var book = book_of([group_start(1, 1100, [2]), arrival(1, 0, 1200), arrival(1, 1, 2040)])
+  left_out = Flag { problem: :left_out_of_group_start, team: 1, leg: 0, line: 1, other_line: 0 }
+  expect book.results().flags() == [left_out]
+
+  _ = book.enter(group_start(1, 1700, [2]))
+  expect book.results().flags()
+    == [Flag { problem: :two_times, team: 2, leg: 1, line: 3, other_line: 0 }, left_out]
+  expect book.results().legs(1)[1].total is none
+}
