@@ -122,13 +122,21 @@ pub spec fn is_wave(start: Mark, timings: Timings, leg: Int) -> Bool {
   timings.has(start) and start.at == start_of(leg + 1) and not is_too_soon(timings.race, start)
 }
 
-// Nothing shows that this team's next runner should have left before it arrived. Once any group
-// start is entered there, the cutoff doesn't count.
+// Only a group start that no flag names can show that the exchange was still open.
+pub spec fn vouches_for(start: Mark, arrival: Mark, timings: Timings) -> Bool {
+  is_wave(start, timings, arrival.at.leg)
+    and not timings.is_flagged_start(start)
+    and arrival.clock <= start.clock
+}
+
+// Either a group start vouches for this arrival, or nothing shows that the team's next runner
+// should have left before it.
 pub spec fn is_accounted_for(arrival: Mark, timings: Timings) -> Bool {
-  if any start: Mark { is_wave(start, timings, arrival.at.leg) } {
-    return any start: Mark {
-      is_wave(start, timings, arrival.at.leg) and arrival.clock <= start.clock
-    }
+  if any start: Mark { vouches_for(start, arrival, timings) } { return true }
+  if any start: Mark {
+    is_wave(start, timings, arrival.at.leg) and start.clock < arrival.clock
+  } {
+    return false
   }
 
   leg = timings.race.legs.get(arrival.at.leg) else return false

@@ -7,7 +7,7 @@ import ./possible {
   has_no_late_handover, is_impossible, is_late, is_possible, is_sent_off_too_late,
 }
 import ./race { Race }
-import ./timings { Timings }
+import ./timings { Timings, is_start_in }
 
 pub data Reconciled { timings: Timings, clashes: List<Clash> }
 
@@ -27,6 +27,10 @@ pub fn reconcile(race: Race, marks: [Mark]) -> Reconciled {
   // A runner's times are set aside just when a clash is about them.
   claim every runner: Runner {
     result.timings.disputed.has(runner) == result.timings.is_in_doubt(runner, result.clashes)
+  }
+
+  claim every start: Mark {
+    result.timings.is_flagged_start(start) == is_start_in(start, result.clashes)
   }
 
   var timings = Timings.of(race, marks)

@@ -52,13 +52,17 @@ pub spec fn Results.is_of(self, race: Race, marks: [Mark]) -> Bool {
     and every at, flag in @flagged { flag.reports(reconciled.clashes[at]) }
 }
 
-// Every flag names lines that stand, and all the runners on those lines are disputed.
+// Every flag names lines that stand, and all the runners on those lines are disputed. A group start
+// on one of them counts as flagged.
 pub spec fn Results.heeds_flags(self, lines: [Line]) -> Bool {
   every flag in @flagged {
     every number: Int {
       if flag.names(number) {
         0 <= number < lines.size and lines[number].state is :stands and every mark: Mark {
-          if mark.is_on(lines[number]) { @timings.is_disputed(mark.team, mark.at.leg) }
+          if mark.is_on(lines[number]) {
+            @timings.is_disputed(mark.team, mark.at.leg)
+              and (mark.at.meters != 0 or @timings.is_flagged_start(mark))
+          }
         }
       }
     }

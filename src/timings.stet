@@ -1,7 +1,7 @@
 // The times that can be relied on, and the leg times that follow from them.
 
 import ./entry { Line }
-import ./flags { Clash, flagged_marks }
+import ./flags { Clash, flagged_marks, is_flagged }
 import ./marks { Mark, Runner, is_in_order }
 import ./race { Checkpoint, Meters, Race, Seconds, max_legs, start_of }
 
@@ -23,6 +23,7 @@ pub fn Timings.of(race: Race, marks: [Mark]) -> Timings {
   proved require is_in_order(marks) and every mark in marks { mark.fits(race) }
   claim result.race == race
   claim result.holds(marks) and result.disputed.is_empty()
+  claim every start: Mark { not result.is_flagged_start(start) }
 
   Timings {
     race,
@@ -67,10 +68,23 @@ pub spec fn Timings.has_marks_of(self, clash: Clash) -> Bool {
   @has(clash.mark) and if clash.other is some(other) { @has(other) }
 }
 
-// These are the timings `before`, with just the runners that `clashes` are about set aside too.
+// These are the timings `before`, with just the runners and the group starts that `clashes` are
+// about set aside too.
 pub spec fn Timings.follows(self, before: Timings, clashes: [Clash]) -> Bool {
-  @race == before.race and identical(@marks, before.marks) and every runner: Runner {
-    @disputed.has(runner) == (before.disputed.has(runner) or @is_in_doubt(runner, clashes))
+  @race == before.race
+    and identical(@marks, before.marks)
+    and (every runner: Runner {
+      @disputed.has(runner) == (before.disputed.has(runner) or @is_in_doubt(runner, clashes))
+    })
+    and every start: Mark {
+      @is_flagged_start(start) == (before.is_flagged_start(start) or is_start_in(start, clashes))
+    }
+}
+
+// One of the clashes is about this group start, for any of its teams.
+pub spec fn is_start_in(start: Mark, clashes: [Clash]) -> Bool {
+  start.at.meters == 0 and any mark: Mark {
+    is_flagged(mark, clashes) and mark.at == start.at and mark.clock == start.clock
   }
 }
 
@@ -88,6 +102,10 @@ pub fn Timings.set_aside(edit self, clashes: [Clash]) {
   prove every at: Checkpoint, clock: Seconds {
     waves.has((at, clock))
       == (at.meters == 0 and any mark in flagged { mark.at == at and mark.clock == clock })
+  }
+
+  prove every start: Mark {
+    waves.has((start.at, start.clock)) == is_start_in(start, clashes)
   }
 
   spec named = @disputed
