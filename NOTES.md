@@ -12,10 +12,6 @@
   exchange, so each leg may have either. A gap gives no pace until the leader is in, since we don't
   guess when that will be. If the leader is in but the book has no sign of it, the cutoff comes out
   too late.
-- **Does a group start that's flagged only for leaving a team out excuse the others?** Yes, a team
-  that came in after the cutoff but before that group start keeps its times. The flag says that the
-  line lacks a team or is too early, and neither would make that handover late. If the line is
-  withdrawn instead, the handover is flagged then.
 
 ## Rules that must always hold
 1. A team's total is exactly the sum of its runners' leg times, in whole seconds, including after a
@@ -40,10 +36,10 @@
   decides.
 - While a flag stands, every time of the runners that its lines are about is unknown. For a group
   start, that's every runner sent off on that leg at that time.
-- An exchange may have several group starts. A team that none of them names is flagged only if it
-  came in after the last. Once one is entered, the planned cutoff there no longer matters. But one
-  that clashes with its own teams' times excuses nobody, so the exchange closes at the last that
-  doesn't. If all do, it closes at the last of them or the cutoff, whichever is sooner.
+- An exchange may have several group starts. Nobody is late there, whatever the planned cutoff, if
+  every handover is no later than the last one that isn't flagged. Otherwise none of them keeps the
+  exchange open, and every handover after the first group start or the cutoff is flagged. So one team
+  that's left out of a start that was held back also puts in doubt those that came in during the wait.
 - A team that's already flagged on a leg isn't also flagged as late there.
 - A change of cutoff isn't a line, so it isn't in the history.
 - A pace is still given to a team that lost its own sash at an earlier group start.

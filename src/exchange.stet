@@ -1,8 +1,10 @@
 // The cutoff at the exchange that ends a leg, and the teams that came in after it.
 
-import ./flags { Clash, Problem, is_early_start, is_flagged }
+import ./flags { Clash, is_early_start, is_flagged }
 import ./marks { Mark, Runner }
-import ./possible { has_no_late_handover, is_accounted_for, is_handover, is_late, is_wave }
+import ./possible {
+  has_no_late_handover, is_accounted_for, is_handover, is_late, is_on_time, is_wave,
+}
 import ./timings { Timings }
 
 // Returns the cutoff on the race clock, going by the arrivals that are known.
@@ -37,43 +39,6 @@ fn waves(timings: Timings, leg: Int) -> List<Mark> {
   claim every start: Mark { result.has(start) == is_wave(start, timings, leg) }
 
   timings.group_starts(leg + 1).filter(start => not is_early_start(timings.race, start))
-}
-
-// The last second for a handover, and the group start that set it, unless the cutoff did.
-data Closing { clock: Int, group_start: Mark? }
-
-fn closing_of(timings: Timings, leg: Int) -> Closing? {
-  require 0 <= leg < timings.race.legs.size
-  claim if timings.uses_all() {
-    every mark: Mark {
-      if mark.at == timings.race.end_of(leg)
-          and mark.clock <= (result?.clock else Int(mark.clock)) {
-        is_accounted_for(mark, timings)
-      }
-    }
-  }
-
-  claim if result is some(closing) and closing.group_start is none {
-    cutoff_clock(timings, leg) == closing.clock
-  }
-
-  // When the runners really left counts for more than when they were due to.
-  starts = waves(timings, leg)
-  if last_wave(starts.filter(start => not timings.is_flagged_start(start))) is some(closing) {
-    return closing
-  }
-
-  // A flagged group start may be right, so it can close the exchange. But it may be wrong, so it
-  // can't keep the exchange open.
-  flagged = last_wave(starts)
-  cutoff = cutoff_clock(timings, leg) else return flagged
-  if flagged is some(wave) and wave.clock <= cutoff { return wave }
-  Closing { clock: cutoff, group_start: none }
-}
-
-fn last_wave(starts: [Mark]) -> Closing? {
-  last = try starts.max_by(start => start.clock)
-  Closing { clock: last.clock, group_start: last }
 }
 
 // Flags the late handovers and sets them aside. It takes the exchanges in order, since a flag at
@@ -120,6 +85,12 @@ fn set_aside_late_at(edit timings: Timings, leg: Int) -> List<Clash> {
     }
   }
 
+  claim every start: Mark {
+    if start.at.leg <= leg {
+      timings.is_flagged_start(start) == (old timings).is_flagged_start(start)
+    }
+  }
+
   late = late_handovers(timings, leg)
   if not late.is_empty() { timings.set_aside(late) }
   late
@@ -144,34 +115,53 @@ fn late_handovers(timings: Timings, leg: Int) -> List<Clash> {
 
   claim every mark: Mark {
     if mark.at.leg == leg and is_handover(mark, timings) {
-      is_flagged(mark, result) or is_accounted_for(mark, timings)
+      if result.is_empty() {
+        is_accounted_for(mark, timings)
+      } else {
+        is_flagged(mark, result) or is_on_time(mark, timings)
+      }
     }
   }
 
-  var clashes = List<Clash>()
-  closing = closing_of(timings, leg) else return clashes
-  problem: Problem = if closing.group_start is none {
-    :no_group_start
-  } else {
-    :left_out_of_group_start
-  }
-
+  // When the runners really left counts for more than when they were due to.
   arrivals = handovers(timings, leg)
+  starts = waves(timings, leg)
+  last = starts.filter(start => not timings.is_flagged_start(start)).max_by(start => start.clock)
+  if last is some(start) and arrivals.all(arrival => arrival.clock <= start.clock) { return [] }
+
+  // If there's a `last`, it's about to be flagged for leaving a team out. A flagged group start may
+  // be right, so it can close the exchange. But it may be wrong, so it can't keep the exchange
+  // open.
+  first = starts.min_by(start => start.clock)
+  cutoff = cutoff_clock(timings, leg)
+  var clashes = List<Clash>()
   for index, mark in arrivals {
     invariant every clash in clashes {
-      clash.mark.clock > closing.clock and clash.other == closing.group_start
+      if clash.other is none {
+        cutoff is some(clock)
+          and clock < clash.mark.clock
+          and clash.mark.clock <= (first?.clock else clash.mark.clock)
+      } else {
+        first is some(start) and start.clock < clash.mark.clock
+      }
     }
 
     invariant every done in arrivals[..index] {
-      done.clock <= closing.clock or is_flagged(done, clashes)
+      is_flagged(done, clashes) or is_on_time(done, timings)
     }
 
-    if mark.clock > closing.clock {
-      clashes.push(Clash { problem, mark, other: closing.group_start })
+    if (if_before(last, mark) else if_before(first, mark)) is some(start) {
+      clashes.push(Clash { problem: :left_out_of_group_start, mark, other: start })
+    } else if cutoff is some(clock) and clock < mark.clock {
+      clashes.push(Clash { problem: :no_group_start, mark, other: none })
     }
   }
 
   clashes
+}
+
+fn if_before(start: Mark?, arrival: Mark) -> Mark? {
+  if (try start).clock < arrival.clock { start } else { none }
 }
 
 // Returns the arrivals that the book would take as the start of the team's next leg.

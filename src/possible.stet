@@ -123,16 +123,19 @@ pub spec fn is_wave(start: Mark, timings: Timings, leg: Int) -> Bool {
 }
 
 // Only a group start that no flag names can show that the exchange was still open.
-pub spec fn vouches_for(start: Mark, arrival: Mark, timings: Timings) -> Bool {
+spec fn vouches_for(start: Mark, arrival: Mark, timings: Timings) -> Bool {
   is_wave(start, timings, arrival.at.leg)
     and not timings.is_flagged_start(start)
     and arrival.clock <= start.clock
 }
 
-// Either a group start vouches for this arrival, or nothing shows that the team's next runner
-// should have left before it.
+// The exchange was still open when this team came in.
 pub spec fn is_accounted_for(arrival: Mark, timings: Timings) -> Bool {
-  if any start: Mark { vouches_for(start, arrival, timings) } { return true }
+  is_on_time(arrival, timings) or any start: Mark { vouches_for(start, arrival, timings) }
+}
+
+// Neither a group start nor the cutoff came before this arrival.
+pub spec fn is_on_time(arrival: Mark, timings: Timings) -> Bool {
   if any start: Mark {
     is_wave(start, timings, arrival.at.leg) and start.clock < arrival.clock
   } {

@@ -40,6 +40,11 @@ pub fn Results.of(race: Race, lines: [Line]) -> Results {
     and every mark: Mark { result.timings.has(mark) == mark.is_from(lines) }
 
   Reconciled { timings, clashes } = reconcile(race, standing_marks(lines))
+  prove every clash in clashes {
+    (clash.mark.at.meters != 0 or timings.is_flagged_start(clash.mark))
+      and if clash.other is some(other) { other.at.meters != 0 or timings.is_flagged_start(other) }
+  }
+
   Results { timings, flagged: flags_for(clashes, lines) }
 }
 

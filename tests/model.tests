@@ -110,21 +110,29 @@ fn Model.against_undisputed(self, time: Time) -> Finding? {
   @against(try by_slack.last(), time)
 }
 
+fn Model.is_handover(self, time: Time) -> Bool {
+  @is_arrival(time)
+    and not @is_disputed(time.team, time.leg)
+    and not @was_sent_off(time.team, time.leg + 1)
+}
+
 fn Model.against_closing(self, time: Time) -> Finding? {
-  if not @is_arrival(time) or @is_disputed(time.team, time.leg) { return none }
-  if @was_sent_off(time.team, time.leg + 1) { return none }
+  if not @is_handover(time) { return none }
 
   starts = @times.filter(
     other => other.leg == time.leg + 1 and other.meters == 0 and not @is_early_start(other)
   )
-  sound = starts.filter(start => not @is_flagged_wave(start))
-  wave = (if sound.is_empty() { starts } else { sound }).max_by(start => start.clock)
-  cutoff = if sound.is_empty() { @cutoff(time.leg) } else { none }
-  if wave is some(start) and start.clock < time.clock and start.clock <= (cutoff else start.clock) {
-    return Finding { problem: :left_out_of_group_start, time, other: start }
+  last = starts.filter(start => not @is_flagged_wave(start)).max_by(start => start.clock)
+  handovers = @times.filter(other => other.leg == time.leg and @is_handover(other))
+  if last is some(start) and not handovers.any(other => other.clock > start.clock) { return none }
+
+  for wave in [last, starts.min_by(start => start.clock)] {
+    if wave is some(start) and start.clock < time.clock {
+      return Finding { problem: :left_out_of_group_start, time, other: start }
+    }
   }
 
-  if (try cutoff) < time.clock {
+  if (try @cutoff(time.leg)) < time.clock {
     Finding { problem: :no_group_start, time, other: none }
   } else {
     none
