@@ -177,3 +177,29 @@ test "a second, later time for a group start doesn't excuse a team that it left 
     == [Flag { problem: :two_times, team: 2, leg: 1, line: 3, other_line: 0 }, left_out]
   expect book.results().legs(1)[1].total is none
 }
+
+test "recording one team's allowed handover excuses no other team" {
+  var book = book_of([
+    group_start(1, 1100, [2]),
+    arrival(1, 0, 1200),
+    arrival(0, 0, 1260),
+    arrival(1, 1, 2040),
+  ])
+  expect book.results().flags().map(flag => flag.team) == [0, 1]
+
+  _ = book.enter(group_start(1, 1260, [0]))
+  expect book.results().flags()
+    == [Flag { problem: :left_out_of_group_start, team: 1, leg: 0, line: 1, other_line: 0 }]
+  expect book.results().legs(1)[1].total is none
+
+  _ = book.correct(0, group_start(1, 1100, [1, 2]))
+  expect book.results().flags() == []
+  expect book.results().legs(1)[1].total == 2140
+}
+
+test "a group start still counts if just one of its teams arrived in that second" {
+  var book =
+    book_of([arrival(0, 0, 1150), group_start(1, 1200, [1, 2]), arrival(each(1, 2), 0, 1200)])
+  book.set_cutoff(0, :at(1100))
+  expect book.results().flags() == []
+}
