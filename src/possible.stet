@@ -122,10 +122,12 @@ pub spec fn is_wave(start: Mark, timings: Timings, leg: Int) -> Bool {
   timings.has(start) and start.at == start_of(leg + 1) and not is_too_soon(timings.race, start)
 }
 
-// Only a group start that no flag names can show that the exchange was still open.
+// A group start shows that the exchange was still open only if no flag names it, and its runner
+// really left without the sash.
 spec fn vouches_for(start: Mark, arrival: Mark, timings: Timings) -> Bool {
   is_wave(start, timings, arrival.at.leg)
     and not timings.is_flagged_start(start)
+    and not timings.has(Mark { team: start.team, at: arrival.at, clock: start.clock })
     and arrival.clock <= start.clock
 }
 
