@@ -40,6 +40,8 @@
   every handover is no later than the last one that isn't flagged. Otherwise none of them keeps the
   exchange open, and every handover after the first group start or the cutoff is flagged. So one team
   that's left out of a start that was held back also puts in doubt those that came in during the wait.
+- A group start whose teams all arrived in that very second is taken as a handover that the officials
+  allowed. It can close the exchange, but doesn't keep it open for anyone else.
 - A team that's already flagged on a leg isn't also flagged as late there.
 - A change of cutoff isn't a line, so it isn't in the history.
 - A pace is still given to a team that lost its own sash at an earlier group start.

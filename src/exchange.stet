@@ -126,7 +126,7 @@ fn late_handovers(timings: Timings, leg: Int) -> List<Clash> {
   // When the runners really left counts for more than when they were due to.
   arrivals = handovers(timings, leg)
   starts = waves(timings, leg)
-  last = starts.filter(start => not timings.is_flagged_start(start)).max_by(start => start.clock)
+  last = starts.filter(start => is_sound(timings, leg, start)).max_by(start => start.clock)
   if last is some(start) and arrivals.all(arrival => arrival.clock <= start.clock) { return [] }
 
   // If there's a `last`, it's about to be flagged for leaving a team out. A flagged group start may
@@ -158,6 +158,15 @@ fn late_handovers(timings: Timings, leg: Int) -> List<Clash> {
   }
 
   clashes
+}
+
+// Whether a group start shows that the exchange was open until then. One at the very second that
+// its team arrived may just record a handover that the officials allowed.
+fn is_sound(timings: Timings, leg: Int, start: Mark) -> Bool {
+  require 0 <= leg < timings.race.legs.size
+
+  not timings.is_flagged_start(start)
+    and not timings.has(Mark { ..start, at: timings.race.end_of(leg) })
 }
 
 fn if_before(start: Mark?, arrival: Mark) -> Mark? {

@@ -34,7 +34,7 @@ pub fn Timings.of(race: Race, marks: [Mark]) -> Timings {
 }
 
 // Whether a line that stands has this mark, even if it's disputed.
-pub spec fn Timings.has(self, mark: Mark) -> Bool {
+pub fn Timings.has(self, mark: Mark) -> Bool {
   @marks.get(Runner { team: mark.team, leg: mark.at.leg }) is some(group) and group.has(mark)
 }
 

@@ -116,13 +116,19 @@ fn Model.is_handover(self, time: Time) -> Bool {
     and not @was_sent_off(time.team, time.leg + 1)
 }
 
+fn Model.had_sash(self, start: Time) -> Bool {
+  @times_of(start.team, start.leg - 1).any(time => @is_arrival(time) and time.clock == start.clock)
+}
+
 fn Model.against_closing(self, time: Time) -> Finding? {
   if not @is_handover(time) { return none }
 
   starts = @times.filter(
     other => other.leg == time.leg + 1 and other.meters == 0 and not @is_early_start(other)
   )
-  last = starts.filter(start => not @is_flagged_wave(start)).max_by(start => start.clock)
+  last = starts
+    .filter(start => not @is_flagged_wave(start) and not @had_sash(start))
+    .max_by(start => start.clock)
   handovers = @times.filter(other => other.leg == time.leg and @is_handover(other))
   if last is some(start) and not handovers.any(other => other.clock > start.clock) { return none }
 
