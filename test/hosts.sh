@@ -19,3 +19,16 @@ status=0
 dist/timebook < hosts/c/mistakes.txt > dist/mistakes.out || status=$?
 diff hosts/c/mistakes.expected dist/mistakes.out
 test "$status" = 1
+
+# The console mustn't report success if it lost a command or an answer.
+expect_status() {
+  wanted=$1
+  shift
+  status=0
+  sh -c "$*" > dist/lost.out 2>&1 || status=$?
+  test "$status" = "$wanted" || { echo "exit $status, not $wanted: $*"; exit 1; }
+}
+
+expect_status 2 'dist/timebook < hosts/c/race.txt >&-'
+expect_status 2 'dist/timebook < hosts'
+expect_status 1 "printf 'race 1 5000\n\000time 1 1 5000 15:00\n' | dist/timebook"
