@@ -25,7 +25,7 @@ In that race, team 3's second runner is sent off two minutes before the sash arr
         3     3  0:51:30       0
 
 This console counts teams, legs and lines from 1, and reads times as M:SS or H:MM:SS. It exits with
-1 if it turned any command down.
+1 if it turned any command down, and stops with 2 if it can't read or write.
 
 | To | Type |
 |-|-|

@@ -290,12 +290,17 @@ int main(void) {
   char *command = NULL;
   size_t capacity = 0;
   bool is_all_good = true;
-  while (getline(&command, &capacity, stdin) >= 0) {
+  ssize_t size;
+  while ((size = getline(&command, &capacity, stdin)) >= 0) {
     rest = command;
-    if (!run_command()) is_all_good = false;
-    fflush(stdout);
+    bool is_text = strlen(command) == (size_t)size || complain("the line has a zero byte");
+    if (!is_text || !run_command()) is_all_good = false;
+    if (fflush(stdout) != 0 || ferror(stdout)) break;
   }
+
+  bool is_cut_short = ferror(stdout) || !feof(stdin);
+  if (is_cut_short) perror(ferror(stdout) ? "can't write the results" : "can't read the commands");
   free(command);
   if (is_open) ekiden_drop_Book(&book);
-  return is_all_good ? 0 : 1;
+  return is_cut_short ? 2 : is_all_good ? 0 : 1;
 }
