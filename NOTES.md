@@ -11,7 +11,20 @@
 - **What is the cutoff?** Races use both a fixed time and a gap behind the first team to reach the
   exchange, so each leg may have either. A gap gives no pace until the leader is in, since we don't
   guess when that will be. If the leader is in but the book has no sign of it, the cutoff comes out
-  too late.
+  too late, and the pace too slow. The alternative is no pace until every team ahead is accounted
+  for.
+- **Should a leader's disputed time still set the cutoff?** It doesn't, so the next team's does. If
+  the leader is timed at both 15:00 and 15:01, a late team whose group start was forgotten can lose
+  its flag and be ranked, until that's put right. The table says it's incomplete. The alternative
+  lets one mistyped time flag the whole field as late.
+- **How early can a group start be?** No earlier than the fastest possible team could reach the
+  exchange. Any later time is accepted, even one before the team's previous runner set off, since
+  exchanges have their own cutoffs. Flagging that would catch more typing slips.
+- **May a team hand over between two waves?** Yes, so a team that was left off the first wave's line
+  isn't noticed if it came in before the second. The alternative is to record each such handover.
+- **Should a group start that left one team out still excuse the others?** It doesn't, by rule 4. So
+  teams that came in after the cutoff or an earlier wave, but before it, are flagged too until the
+  line is corrected. The alternative shows their totals, which may be too short.
 
 ## Rules that must always hold
 1. A team's total is exactly the sum of its runners' leg times, in whole seconds, including after a
@@ -22,7 +35,8 @@
 4. An impossible entry is flagged, and no result rests on it until it's put right.
 5. After a correction, the results are as if the right entry had been made at first, and the old
    entry can still be read. A refused call changes nothing.
-6. A runner who holds the pace that we give hands over the sash before the cutoff.
+6. A runner who holds the pace that we give hands over the sash before the cutoff, as the book
+   knows it.
 
 ## Other rules
 - The same time entered twice is accepted. Two different times for one spot are flagged, and the
@@ -38,10 +52,9 @@
   start, that's every runner sent off on that leg at that time.
 - An exchange may have several group starts. Nobody is late there, whatever the planned cutoff, if
   every handover is no later than the last one that isn't flagged. Otherwise none of them keeps the
-  exchange open, and every handover after the first group start or the cutoff is flagged. So one team
-  that's left out of a start that was held back also puts in doubt those that came in during the wait.
-- A group start whose teams all arrived in that very second is taken as a handover that the officials
-  allowed. It can close the exchange, but doesn't keep it open for anyone else.
+  exchange open, and every handover after the first group start or the cutoff is flagged.
+- A group start whose teams all arrived in that very second is taken as a handover that the
+  officials allowed. It can close the exchange, but doesn't keep it open for anyone else.
 - A team that's already flagged on a leg isn't also flagged as late there.
 - A change of cutoff isn't a line, so it isn't in the history.
 - A pace is still given to a team that lost its own sash at an earlier group start.

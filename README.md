@@ -111,15 +111,18 @@ functions and in proved.stet, and src/possible.stet defines what's impossible or
   ahead than at the start of the leg, among the teams known at both ends. A team whose time is
   unknown has no place and no gain.
 - **Flags have a cause.** What a flag says is true of the lines that it names, at the race's own
-  fastest pace and cutoffs.
+  fastest pace and cutoffs. A leader whose time is disputed makes nobody late.
 - **A flagged line gives no result.** Every runner on it is disputed. A disputed runner has no
   finish, leg time, road-order place or pace to run, and their team has no total and no place in the
   standings from that leg on.
 - **Nothing impossible is shown.** Among the undisputed times, no spot has two, nobody beats the
   fastest pace by more than the clock's rounding, and nobody is sent off after the teammate arrived.
-- **No late handover is used,** at any exchange. If no group start was entered there, an undisputed
-  arrival is within the cutoff. If any was, the team is in one, or arrived no later than one. A
-  cutoff behind the leader goes by the first undisputed arrival.
+  Nobody is anywhere before the fastest possible team could be, even after a group start.
+- **No late handover is used,** at any exchange. Unless the team is in a group start there, its
+  undisputed arrival is no later than one that's sound, or else no later than the cutoff and every
+  group start there that isn't impossibly early. A sound one has no flag, and names a team that
+  didn't arrive in that very second. A cutoff behind the leader goes by the first undisputed
+  arrival.
 - **The pace** that `Results.pace` gives runs from the runner's furthest time to the leg's cutoff,
   and is the slowest whole-second one that arrives with a second to spare. It's out of reach only if
   the race's fastest pace wouldn't do, and unknown only if a time that it needs is missing or
@@ -131,9 +134,8 @@ functions and in proved.stet, and src/possible.stet defines what's impossible or
 
 - Which lines a flag picks when several clash, and the order of the flags. So it's only tested that
   one slip doesn't flag all of a team's later times.
-- Which group start closes an exchange: that a team may hand over between two waves or before a
-  start that was held back, and that a flagged group start excuses nobody.
-- That a leader's disputed time makes nobody late.
+- That a team isn't flagged for handing over between two waves, or before a start that was held
+  back.
 - The reason that's given for a refusal, the order of teams that tie, the `seconds_per_km` of a pace
   that's out of reach, and the C callers.
 
