@@ -88,6 +88,13 @@ unknown until the contradiction is put right. The flags are for:
   If the officials allowed it, change the cutoff. Where others were sent off, enter a group start
   for that team at the second that it arrived.
 
+A cutoff behind the leader goes by the first undisputed arrival in the book, which has two limits:
+- **A disputed leader can hide a forgotten group start.** If the leader is timed at both 15:00 and
+  15:01, the cutoff goes by the next team. A late team can then lose its flag and be ranked, until
+  the leader's time is put right.
+- **A pace is too slow if the true leader's arrival hasn't been entered,** since the cutoff comes
+  out too late.
+
 ## What's proved
 
 These hold for every race and every book, for calls that return. The claims are on the exported
