@@ -5,8 +5,9 @@ must not panic
 
 import ./src/entry { Entry, Line, LineState }
 import ./src/marks { Mark, say_the_same, standing_marks }
+import ./src/plans { Plans, is_possible_plan }
 import ./src/possible { has_no_late_handover, is_possible }
-import ./src/race { Cutoff, Leg, Race, SecondsPerKm, is_course }
+import ./src/race { Cutoff, Leg, Race, Seconds, SecondsPerKm, is_course }
 import ./src/refusal { Refusal }
 import ./src/results { Results }
 
@@ -14,7 +15,11 @@ import ./src/results { Results }
 export const usual_fastest_pace: SecondsPerKm = 120
 
 // The record of one race. As on paper, a wrong line is struck out and never erased.
-pub type Book { pub readonly race: Race, pub readonly lines: List<Line> = [] }
+pub type Book {
+  pub readonly race: Race,
+  pub readonly lines: List<Line> = [],
+  pub readonly plans: Plans,
+}
   claim every line in @lines { line.entry.fits(@race) }
 
 // Opens an empty book. Times that mean running faster than `fastest_pace` are impossible.
@@ -25,15 +30,17 @@ export fn Book.new(team_count: i32, legs: [Leg], fastest_pace: SecondsPerKm) -> 
       and result.race.legs == legs
       and result.race.fastest_pace == fastest_pace
       and result.lines.is_empty()
+      and every team: Int?, leg: Int { result.plans.get(team, leg) is none }
   }
 
-  Book { race: Race.new(team_count, legs, fastest_pace) }
+  Book { race: Race.new(team_count, legs, fastest_pace), plans: Plans.new() }
 }
 
 // Writes an entry on a new line, and returns the line's number, from 0. Entries may come in any
 // order.
 export fn Book.enter(edit self, entry: Entry) -> Int fails Refusal {
   claim succeeds == entry.fits(@race) and @race == old @race
+  claim identical(@plans, old @plans)
   claim if fails { self == old self }
   claim if succeeds {
     result == old @lines.size and @lines == old @lines + [Line { entry, state: :stands }]
@@ -47,6 +54,7 @@ export fn Book.enter(edit self, entry: Entry) -> Int fails Refusal {
 // Strikes out a line, writes `entry` on a new one, and returns the new line's number.
 export fn Book.correct(edit self, line: Int, entry: Entry) -> Int fails Refusal {
   claim succeeds == (old (@lines.get(line)?.state == :stands) and entry.fits(@race))
+  claim identical(@plans, old @plans)
   claim if fails { self == old self }
   claim if succeeds {
     result == old @lines.size
@@ -70,6 +78,7 @@ export fn Book.correct(edit self, line: Int, entry: Entry) -> Int fails Refusal 
 // Strikes out a line that shouldn't have been written at all.
 export fn Book.withdraw(edit self, line: Int) fails Refusal {
   claim succeeds == old (@lines.get(line)?.state == :stands)
+  claim identical(@plans, old @plans)
   claim if fails { self == old self } else { is_struck_out(line, :withdrawn, old @lines, @lines) }
 
   // The book says what it would if that line had never been written.
@@ -84,7 +93,7 @@ export fn Book.withdraw(edit self, line: Int) fails Refusal {
 // Changes the cutoff at the end of a leg, as when the officials extend or waive it.
 export fn Book.set_cutoff(edit self, leg: Int, cutoff: Cutoff) fails Refusal {
   claim succeeds == (0 <= leg < @race.legs.size and cutoff.fits(leg, @race.legs.size))
-  claim @lines == old @lines
+  claim @lines == old @lines and identical(@plans, old @plans)
   claim if fails { self == old self }
   claim if succeeds {
     @race.legs
@@ -94,6 +103,23 @@ export fn Book.set_cutoff(edit self, leg: Int, cutoff: Cutoff) fails Refusal {
   }
 
   @race.set_cutoff(leg, cutoff)
+}
+
+// Sets the time that a team's runner should take for a leg. With no `team`, it's the leg's default,
+// for teams without their own. With no `plan`, it's cleared.
+export fn Book.set_plan(edit self, team: Int?, leg: Int, plan: Seconds?) fails Refusal {
+  claim succeeds
+    == (0 <= leg < @race.legs.size
+      and (if team is some(number) { 0 <= number < @race.team_count })
+      and if plan is some(seconds) { is_possible_plan(seconds, @race, leg) })
+  claim @lines == old @lines and @race == old @race
+  claim if fails { self == old self } else { @plans.get(team, leg) == plan }
+  claim every other_team: Int?, other_leg: Int {
+    (other_team, other_leg) == (team, leg)
+      or @plans.get(other_team, other_leg) == (old @plans).get(other_team, other_leg)
+  }
+
+  @plans.set(@race, team, leg, plan)
 }
 
 // Returns every line that was ever written, in order. Free it with `ekiden_drop_LineList`.

@@ -11,6 +11,7 @@ pub table Refusal    | wording: Str {
   no_exchange_there  | "there's no exchange before the first leg or after the last"
   no_such_line       | "there's no such line"
   already_struck_out | "that line was already corrected or withdrawn"
+  plan_too_fast      | "the plan would mean beating the fastest pace"
 }
 
 // Returns a sentence to show to the timekeeper. It needn't be freed.
