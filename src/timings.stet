@@ -9,6 +9,8 @@ pub type Timings {
   pub readonly race: Race,
   // Each runner's marks are in order along the leg.
   marks: Map<Runner, List<Mark>>,
+  // The furthest leg that each team has a mark on.
+  last_legs: Map<Int, Int>,
   pub readonly disputed: Set<Runner>,
   // The spot and the time of each group start that a flag names.
   flagged_starts: Set<(Checkpoint, Seconds)>,
@@ -17,6 +19,10 @@ pub type Timings {
     every mark in group { mark.runner() == runner and mark.fits(@race) }
   }
   claim every _, group in @marks { group.size > 0 and is_in_order(group) }
+  claim every team, leg in @last_legs { @marks.has(Runner { team, leg }) }
+  claim every runner, _ in @marks {
+    @last_legs.get(runner.team) is some(leg) and runner.leg <= leg
+  }
 
 // `marks` is in `standing_marks` order.
 pub fn Timings.of(race: Race, marks: [Mark]) -> Timings {
@@ -25,12 +31,13 @@ pub fn Timings.of(race: Race, marks: [Mark]) -> Timings {
   claim result.holds(marks) and result.disputed.is_empty()
   claim every start: Mark { not result.is_flagged_start(start) }
 
-  Timings {
-    race,
-    marks: marks.group_by(mark => mark.runner()),
-    disputed: Set(),
-    flagged_starts: Set(),
+  groups = marks.group_by(mark => mark.runner())
+  var last_legs = Map<Int, Int>()
+  for runner, _ in groups {
+    last_legs[runner.team] = max(last_legs.get(runner.team) else runner.leg, runner.leg)
   }
+
+  Timings { race, marks: groups, last_legs, disputed: Set(), flagged_starts: Set() }
 }
 
 // Whether a line that stands has this mark, even if it's disputed.
@@ -252,15 +259,7 @@ pub fn Timings.has_entries_after(self, team: Int, leg: Int) -> Bool {
   require 0 <= leg < @race.legs.size
   claim result == any mark: Mark { @has(mark) and mark.team == team and mark.at.leg > leg }
 
-  for later in leg + 1..@race.legs.size {
-    invariant every mark: Mark {
-      not (@has(mark) and mark.team == team and leg < mark.at.leg < later)
-    }
-
-    if @marks.has(Runner { team, leg: later }) { return true }
-  }
-
-  false
+  @last_legs.get(team) is some(last) and last > leg
 }
 
 // Returns how long a runner took to reach a checkpoint on their own leg.
