@@ -145,7 +145,7 @@ export fn Book.results(self) -> Results {
   // What isn't disputed can all be true.
   claim is_possible(result.timings, standing_marks(@lines)) and has_no_late_handover(result.timings)
 
-  Results.of(@race, @lines)
+  Results.of(@race, @lines, @plans)
 }
 
 // Correcting a struck-out line would leave two corrections of it standing.

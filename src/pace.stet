@@ -51,7 +51,7 @@ pub fn pace_of(timings: Timings, team: Int, leg: Int) -> Pace {
 }
 
 // Whether the entries show that a team has reached the exchange, but not when.
-fn is_in_untimed(timings: Timings, team: Int, leg: Int) -> Bool {
+pub fn is_in_untimed(timings: Timings, team: Int, leg: Int) -> Bool {
   require 0 <= leg < timings.race.legs.size
   claim result == has_no_arrival_time(timings, team, leg)
 

@@ -2,8 +2,10 @@
 
 import ./entry { Line }
 import ./flags { Clash, Flag, flags_for }
+import ./forecast { Forecast, forecast_of }
 import ./marks { Mark, is_in_order, standing_marks }
 import ./pace { Pace, is_pace_for, pace_of }
+import ./plans { Plans }
 import ./possible { has_no_late_handover, is_impossible, is_late, is_possible }
 import ./race { Checkpoint, Race, Seconds }
 import ./ranking { Ranking, has_gains, rank, ranks }
@@ -12,7 +14,7 @@ import ./refusal { Refusal }
 import ./timings { Timings, is_total_of, total_of }
 
 // The results as of one moment. Later entries don't change them, so ask the book again.
-pub type Results { pub readonly timings: Timings, flagged: List<Flag> }
+pub type Results { pub readonly timings: Timings, flagged: List<Flag>, pub readonly plans: Plans }
 
 // One runner's leg. A value that's none is unknown.
 pub data LegResult {
@@ -29,7 +31,7 @@ pub data LegResult {
   is_disputed: Bool,
 }
 
-pub fn Results.of(race: Race, lines: [Line]) -> Results {
+pub fn Results.of(race: Race, lines: [Line], plans: Plans) -> Results {
   proved require every line in lines { line.entry.fits(race) }
   claim result.timings.race == race and result.timings.is_from(lines)
   claim result.is_of(race, standing_marks(lines))
@@ -45,7 +47,7 @@ pub fn Results.of(race: Race, lines: [Line]) -> Results {
       and if clash.other is some(other) { other.at.meters != 0 or timings.is_flagged_start(other) }
   }
 
-  Results { timings, flagged: flags_for(clashes, lines) }
+  Results { timings, flagged: flags_for(clashes, lines), plans }
 }
 
 // Apart from the flags' line numbers, the results follow from the race and the marks alone.
@@ -212,6 +214,13 @@ export fn Results.pace(self, team: Int, leg: Int) -> Pace fails Refusal {
   @timings.race.check_team(team)
   @timings.race.check_leg(leg)
   pace_of(@timings, team, leg)
+}
+
+// Says when each team is expected at the end of `leg`, and how that compares with the cutoff. Free
+// the result with `ekiden_drop_Forecast`.
+export fn Results.forecast(self, leg: Int) -> Forecast fails Refusal {
+  @timings.race.check_leg(leg)
+  forecast_of(@timings, @plans, leg)
 }
 
 fn Results.true_times(self, at: Checkpoint) -> List<Int?> {

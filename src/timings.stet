@@ -215,6 +215,16 @@ pub fn Timings.finish(self, team: Int, leg: Int) -> Seconds? {
   @clock_at(team, @race.end_of(leg))
 }
 
+// Returns a runner's start, or if that isn't known, the first spot where they were timed.
+pub fn Timings.first_seen(self, team: Int, leg: Int) -> (Meters, Seconds)? {
+  require 0 <= leg < @race.legs.size
+
+  if @is_disputed(team, leg) { return none }
+  if @start(team, leg) is some(start) { return (0, start) }
+  mark = try @marks.get(Runner { team, leg })?.first()
+  (mark.at.meters, mark.clock)
+}
+
 // Returns how far into the leg a runner is known to have got, and when.
 pub fn Timings.last_seen(self, team: Int, leg: Int) -> (Meters, Seconds)? {
   require 0 <= leg < @race.legs.size

@@ -1,0 +1,109 @@
+// When the teams are expected at the end of a leg, and how that compares with its cutoff.
+
+import ./arrival { projected_arrival }
+import ./exchange { cutoff_clock }
+import ./pace { is_in_untimed }
+import ./plans { Plans }
+import ./race { Seconds }
+import ./timings { Timings }
+
+// A cutoff on the race clock. It's `estimated` if it's behind a leader who isn't in yet.
+pub type ExpectedCutoff = unknown | no_cutoff | firm(Int) | estimated(Int)
+
+// One team's outlook. A value that's none is unknown.
+pub data ForecastRow {
+  team: Int,
+  // On the race clock.
+  arrival: Seconds?,
+  // The cutoff minus the arrival, so it's negative if the team is late.
+  margin: Int?,
+}
+
+pub data Forecast {
+  cutoff: ExpectedCutoff,
+  // It's false if the cutoff is unknown, or was estimated without some team's arrival.
+  is_complete: Bool,
+  // In team order.
+  rows: List<ForecastRow>,
+}
+
+// Takes the legs in order, since each one's forecast says when the next runners should set off.
+pub fn forecast_of(timings: Timings, plans: Plans, leg: Int) -> Forecast {
+  require 0 <= leg < timings.race.legs.size
+
+  var starts: List<Seconds?> = List.filled(timings.race.team_count, 0)
+  for earlier in 0..leg {
+    starts = forecast_from(timings, plans, earlier, starts).next_starts()
+  }
+
+  forecast_from(timings, plans, leg, starts)
+}
+
+// `starts` has each team's expected start on this leg.
+fn forecast_from(timings: Timings, plans: Plans, leg: Int, starts: [Seconds?]) -> Forecast {
+  require 0 <= leg < timings.race.legs.size and starts.size == timings.race.team_count
+
+  // After a group start, a team with no finish was either sent off or has presumably come in.
+  has_group_start = not timings.group_starts(leg + 1).is_empty()
+  arrivals: List<Seconds?> = List.filled_by(starts.size, team => {
+    if timings.finish(team, leg) is some(finish) { return finish }
+    if has_group_start { return none }
+    projected_arrival(timings, team, leg, plans.for_runner(team, leg), starts[team])
+  })
+
+  cutoff = expected_cutoff(timings, leg, arrivals)
+  Forecast {
+    cutoff,
+    is_complete: cutoff is :no_cutoff | :firm(_) or not arrivals.has(none),
+    rows: List.filled_by(starts.size, team => ForecastRow {
+      team,
+      arrival: arrivals[team],
+      margin: cutoff.margin(arrivals[team]),
+    }),
+  }
+}
+
+fn expected_cutoff(timings: Timings, leg: Int, arrivals: [Seconds?]) -> ExpectedCutoff {
+  require 0 <= leg < timings.race.legs.size
+
+  match timings.race.legs[leg].cutoff {
+    :no_cutoff => :no_cutoff
+    :at(clock) => :firm(clock)
+    :behind_leader(gap) => {
+      if timings.race.teams().any(team => may_have_led(timings, team, leg)) { return :unknown }
+      if cutoff_clock(timings, leg) is some(clock) { return :firm(clock) }
+      earliest = arrivals.filter_map(arrival => arrival).min() else return :unknown
+      :estimated(Int(earliest) + gap)
+    }
+  }
+}
+
+// Whether a team is in, at a time that isn't known, and so may have been the first.
+fn may_have_led(timings: Timings, team: Int, leg: Int) -> Bool {
+  require 0 <= leg < timings.race.legs.size
+
+  if not is_in_untimed(timings, team, leg) { return false }
+
+  // A team that was sent off was trailing. But if that's disputed along with its arrival, the group
+  // start may be the wrong one of the two.
+  not timings.was_sent_off(team, leg + 1)
+    or (timings.is_disputed(team, leg + 1)
+      and timings.entered(team, timings.race.end_of(leg)) is not none)
+}
+
+fn ExpectedCutoff.clock(self) -> Int? {
+  match self {
+    :unknown | :no_cutoff => none
+    :firm(clock) | :estimated(clock) => clock
+  }
+}
+
+fn ExpectedCutoff.margin(self, arrival: Seconds?) -> Int? { (try @clock()) - (try arrival) }
+
+// Each of the next runners leaves with the sash, or at the cutoff if that's earlier.
+fn Forecast.next_starts(self) -> List<Seconds?> {
+  @rows.map(row => {
+    if @cutoff is :no_cutoff { return row.arrival }
+    Seconds.of(min(Int(try row.arrival), try @cutoff.clock()))
+  })
+}

@@ -1,0 +1,196 @@
+// One race from the gun, with three teams and three legs of 10 km.
+
+import ../ekiden { Book }
+import ../src/forecast { Forecast }
+import ../src/race { Checkpoint, Leg, Seconds }
+import ./helpers { group_start, passing }
+
+fn time(minutes: i32, seconds: i32 = 0) -> Seconds { minutes * 60 + seconds }
+
+fn arrivals(forecast: Forecast) -> List<Seconds?> { forecast.rows.map(row => row.arrival) }
+
+fn margins(forecast: Forecast) -> List<Int?> { forecast.rows.map(row => row.margin) }
+
+fn forecasts(book: Book) -> List<Forecast> {
+  List.filled_by(3, leg => book.results().forecast(leg))
+}
+
+fn at_the_gun() -> Book {
+  leg = Leg { meters: 10_000, cutoff: :behind_leader(time(5)) }
+  Book.new(3, [leg, leg, Leg { meters: 10_000 }], 120)
+}
+
+fn at_halfway() -> Book {
+  var book = at_the_gun()
+  for team, clock in [time(15), time(16), time(18)] {
+    _ = book.enter(passing(team, 0, 5000, clock))
+  }
+
+  book
+}
+
+fn with_plans() -> Book {
+  var book = at_halfway()
+  book.set_plan(none, 1, time(30))
+  book.set_plan(2, 1, time(34))
+  book
+}
+
+fn with_leader_in() -> Book {
+  var book = with_plans()
+  _ = book.enter(passing(0, 0, 10_000, time(30, 40)))
+  book
+}
+
+test "the cutoff is estimated before the leader is in" {
+  results = at_halfway().results()
+  first = results.forecast(0)
+  expect first.cutoff == :estimated(time(35)) and first.is_complete
+  expect first.rows.map(row => row.team) == [0, 1, 2]
+  expect arrivals(first) == [time(30), time(32), time(36)]
+  expect margins(first) == [300, 180, -60]
+
+  second = results.forecast(1)
+  expect second.cutoff == :unknown and not second.is_complete
+  expect arrivals(second) == [none, none, none]
+}
+
+test "plans carry the forecast to a later exchange, and give no result" {
+  results = with_plans().results()
+  second = results.forecast(1)
+  expect arrivals(second) == [time(60), time(62), time(69)]
+  expect second.cutoff == :estimated(time(65))
+  expect second.rows[2].margin == -240
+
+  at = Checkpoint { leg: each(0, 1), meters: 10_000 }
+  expect results.legs(each(0..3))[at.leg].total is none
+  expect (results.standings(at).rows + results.road_order(at).rows).all(row => row.place is none)
+}
+
+test "the cutoff is firm once the leader is in" {
+  results = with_leader_in().results()
+  first = results.forecast(0)
+  expect first.cutoff == :firm(time(35, 40))
+  expect margins(first) == [300, 220, -20]
+
+  second = results.forecast(1)
+  expect arrivals(second) == [time(60, 40), time(62), time(69, 40)]
+  expect second.cutoff == :estimated(time(65, 40))
+}
+
+test "a team that was sent off has no expected arrival, and leaves the cutoff firm" {
+  var book = with_leader_in()
+  _ = book.enter(passing(1, 0, 10_000, time(32, 10)))
+  _ = book.enter(group_start(1, time(35, 40), [2]))
+  first = book.results().forecast(0)
+  expect first.cutoff == :firm(time(35, 40)) and first.is_complete
+  expect first.rows[2].arrival is none and first.rows[2].margin is none
+  expect arrivals(book.results().forecast(1)) == [time(60, 40), time(62, 10), time(69, 40)]
+}
+
+test "a disputed runner is left out of the estimate until that's put right" {
+  var book = at_halfway()
+  slip = book.enter(passing(0, 0, 5000, time(15, 1)))
+  first = book.results().forecast(0)
+  expect first.rows[0].arrival is none and first.rows[0].margin is none
+  expect first.cutoff == :estimated(time(37)) and not first.is_complete
+
+  book.withdraw(slip)
+  expect forecasts(book) == forecasts(at_halfway())
+}
+
+test "a missed exchange time makes the cutoff unknown, but the next runner is still followed" {
+  var book = with_leader_in()
+  _ = book.enter(passing(1, 1, 2000, time(38)))
+  first = book.results().forecast(0)
+  expect first.cutoff == :unknown and first.rows[1].arrival is none
+
+  second = book.results().forecast(1)
+  expect arrivals(second) == [time(60, 40), time(62), none]
+  expect second.cutoff == :estimated(time(65, 40)) and not second.is_complete
+
+  _ = book.enter(passing(1, 1, 5000, time(47, 30)))
+  expect book.results().forecast(1).rows[1].arrival == time(63, 20)
+  expect book.results().legs(1)[1].total is none
+}
+
+test "an arrival is rounded up, and is no faster than the fastest pace" {
+  var book = at_the_gun()
+  _ = book.enter(passing(0, 0, 3000, time(9, 1)))
+  _ = book.enter(passing(1, 0, 5, 0))
+  first = book.results().forecast(0)
+  expect arrivals(first) == [time(30, 4), time(20), none]
+  expect first.cutoff == :estimated(time(25)) and not first.is_complete
+  expect first.rows[2].margin is none
+}
+
+test "a refused plan changes no forecast, and a cleared one gives way to the default" {
+  var book = with_plans()
+  expect book.set_plan(each(some(2), none), 1, time(19, 59)) fails :plan_too_fast
+  expect book.set_plan(3, 1, time(30)) fails :no_such_team
+  expect book.set_plan(2, 3, time(30)) fails :no_such_leg
+  expect forecasts(book) == forecasts(with_plans())
+
+  book.set_plan(2, 1, none)
+  row = book.results().forecast(1).rows[2]
+  expect row.arrival == time(65) and row.margin == 0
+
+  book.set_plan(2, 1, time(20))
+  expect book.history().size == 3
+}
+
+test "a forecast is part of the snapshot" {
+  var book = with_plans()
+  before = book.results()
+  book.set_plan(none, 1, time(25))
+  expect before.forecast(1) == with_plans().results().forecast(1)
+  expect book.results().forecast(1).cutoff == :estimated(time(60))
+  expect before.forecast(each(-1, 3)) fails :no_such_leg
+}
+
+test "a leg with no cutoff has arrivals but no margins, and sends nobody off" {
+  var book = with_plans()
+  book.set_plan(none, 2, time(30))
+  book.set_cutoff(1, :no_cutoff)
+  last = book.results().forecast(2)
+  expect last.cutoff == :no_cutoff and last.is_complete
+  expect arrivals(last) == [time(90), time(92), time(99)]
+  expect margins(last) == [none, none, none]
+}
+
+test "a fixed cutoff is firm from the gun, but doesn't stand in for an unknown arrival" {
+  var book = at_the_gun()
+  book.set_cutoff(0, :at(time(33)))
+  book.set_plan(0, 0, time(34))
+  book.set_plan(none, 1, time(30))
+  first = book.results().forecast(0)
+  expect first.cutoff == :firm(time(33)) and first.is_complete
+  expect margins(first) == [-60, none, none]
+  expect arrivals(book.results().forecast(1)) == [time(63), none, none]
+}
+
+test "an arrival past the clock's limit is unknown" {
+  var book = at_the_gun()
+  book.set_plan(0, 0, Seconds.max_value())
+  book.set_plan(none, 1, time(20))
+  _ = book.enter(passing(1, 0, 1, 214_749))
+  first = book.results().forecast(0)
+  expect arrivals(first) == [Seconds.max_value(), none, none]
+  expect first.cutoff == :estimated(Int(Seconds.max_value()) + 300)
+  expect arrivals(book.results().forecast(1)) == [none, none, none]
+}
+
+test "a leader who's named in a group start by mistake doesn't make the runner-up's cutoff firm" {
+  var book = with_leader_in()
+  _ = book.enter(passing(1, 0, 10_000, time(32, 10)))
+  _ = book.enter(group_start(1, time(35, 40), [0]))
+  expect book.results().forecast(0).cutoff == :unknown
+}
+
+test "a slip on a team's next leg leaves the cutoff firm where it was sent off" {
+  var book = with_leader_in()
+  _ = book.enter(group_start(1, time(35, 40), [2]))
+  _ = book.enter(passing(2, 1, 5000, time(36)))
+  expect book.results().legs(2)[1].is_disputed
+  expect book.results().forecast(0).cutoff == :firm(time(35, 40))
+}
