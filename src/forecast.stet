@@ -2,9 +2,9 @@
 
 import ./arrival { projected_arrival }
 import ./exchange { cutoff_clock }
-import ./pace { is_in_untimed }
+import ./pace { Pace, is_in_untimed, pace_to_beat, pace_without_target }
 import ./plans { Plans }
-import ./race { Seconds }
+import ./race { Meters, Seconds }
 import ./timings { Timings }
 
 // A cutoff on the race clock. It's `estimated` if it's behind a leader who isn't in yet.
@@ -17,6 +17,8 @@ pub data ForecastRow {
   arrival: Seconds?,
   // The cutoff minus the arrival, so it's negative if the team is late.
   margin: Int?,
+  // What it takes to beat the expected cutoff.
+  pace: Pace,
 }
 
 pub data Forecast {
@@ -59,6 +61,12 @@ fn forecast_from(timings: Timings, plans: Plans, leg: Int, starts: [Seconds?]) -
       team,
       arrival: arrivals[team],
       margin: cutoff.margin(arrivals[team]),
+      pace: pace_without_target(timings, team, leg)
+        else if has_group_start {
+          :unknown
+        } else {
+          pace_to(cutoff, timings, team, leg, starts[team])
+        },
     }),
   }
 }
@@ -89,6 +97,23 @@ fn may_have_led(timings: Timings, team: Int, leg: Int) -> Bool {
   not timings.was_sent_off(team, leg + 1)
     or (timings.is_disputed(team, leg + 1)
       and timings.entered(team, timings.race.end_of(leg)) is not none)
+}
+
+// `expected_start` only counts if the runner has no known point.
+fn pace_to(
+  cutoff: ExpectedCutoff,
+  timings: Timings,
+  team: Int,
+  leg: Int,
+  expected_start: Seconds?,
+) -> Pace {
+  require 0 <= leg < timings.race.legs.size
+
+  if timings.is_disputed(team, leg) { return :unknown }
+  deadline = cutoff.clock() else return :unknown
+  from = timings.last_seen(team, leg) else expected_start.map(start => (Meters(0), start))
+  (meters, clock) = from else return :unknown
+  pace_to_beat(deadline, clock, timings.race.legs[leg].meters - meters, timings.race.fastest_pace)
 }
 
 fn ExpectedCutoff.clock(self) -> Int? {

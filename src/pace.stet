@@ -5,7 +5,8 @@ import ./marks { Mark }
 import ./race { Meters, Seconds, SecondsPerKm }
 import ./timings { Timings }
 
-// What's left to do, from the last spot where the runner was timed.
+// What's left to do, from the last spot where the runner was timed, or in a forecast, from an
+// expected start.
 pub data Target {
   // On the race clock.
   cutoff: Int,
@@ -25,19 +26,12 @@ pub fn pace_of(timings: Timings, team: Int, leg: Int) -> Pace {
   require 0 <= leg < timings.race.legs.size
   claim is_pace_for(result, timings, team, leg)
 
-  race = timings.race
-  if leg == race.legs.size - 1 { return :no_cutoff }
-  if timings.was_sent_off(team, leg + 1) {
-    return if timings.is_disputed(team, leg + 1) { :unknown } else { :sent_off }
-  }
-
-  if timings.finish(team, leg) is not none { return :handed_over }
-  if race.legs[leg].cutoff is :no_cutoff { return :no_cutoff }
+  if pace_without_target(timings, team, leg) is some(pace) { return pace }
 
   // A team that a group start doesn't name has presumably come in, though its time hasn't.
-  if is_in_untimed(timings, team, leg) or not timings.group_starts(leg + 1).is_empty() {
-    return :unknown
-  }
+  if not timings.group_starts(leg + 1).is_empty() { return :unknown }
+
+  race = timings.race
 
   // A team that's in but untimed may be the leader, and then the real cutoff is sooner.
   if race.legs[leg].cutoff is :behind_leader(_)
@@ -50,6 +44,20 @@ pub fn pace_of(timings: Timings, team: Int, leg: Int) -> Pace {
   pace_to_beat(cutoff, clock, race.legs[leg].meters - meters, race.fastest_pace)
 }
 
+// Returns the answer for a runner who has no cutoff to beat, or is no longer racing it.
+pub fn pace_without_target(timings: Timings, team: Int, leg: Int) -> Pace? {
+  require 0 <= leg < timings.race.legs.size
+
+  if leg == timings.race.legs.size - 1 { return :no_cutoff }
+  if timings.was_sent_off(team, leg + 1) {
+    return if timings.is_disputed(team, leg + 1) { :unknown } else { :sent_off }
+  }
+
+  if timings.finish(team, leg) is not none { return :handed_over }
+  if timings.race.legs[leg].cutoff is :no_cutoff { return :no_cutoff }
+  if is_in_untimed(timings, team, leg) { :unknown } else { none }
+}
+
 // Whether the entries show that a team has reached the exchange, but not when.
 pub fn is_in_untimed(timings: Timings, team: Int, leg: Int) -> Bool {
   require 0 <= leg < timings.race.legs.size
@@ -60,7 +68,12 @@ pub fn is_in_untimed(timings: Timings, team: Int, leg: Int) -> Bool {
     or timings.has_entries_after(team, leg)
 }
 
-fn pace_to_beat(cutoff: Int, clock: Seconds, meters_left: Meters, fastest: SecondsPerKm) -> Pace {
+pub fn pace_to_beat(
+  cutoff: Int,
+  clock: Seconds,
+  meters_left: Meters,
+  fastest: SecondsPerKm,
+) -> Pace {
   require meters_left > 0 and fastest > 0 and -(1 << 32) <= cutoff <= 1 << 32
 
   // The pace is enough, and one that's a second slower per km isn't.

@@ -216,8 +216,8 @@ export fn Results.pace(self, team: Int, leg: Int) -> Pace fails Refusal {
   pace_of(@timings, team, leg)
 }
 
-// Says when each team is expected at the end of `leg`, and how that compares with the cutoff. Free
-// the result with `ekiden_drop_Forecast`.
+// Says when each team is expected at the end of `leg`, how that compares with the cutoff, and what
+// pace would beat it. Free the result with `ekiden_drop_Forecast`.
 export fn Results.forecast(self, leg: Int) -> Forecast fails Refusal {
   @timings.race.check_leg(leg)
   forecast_of(@timings, @plans, leg)

@@ -2,6 +2,7 @@
 
 import ../ekiden { Book }
 import ../src/forecast { Forecast }
+import ../src/pace { Target }
 import ../src/race { Checkpoint, Leg, Seconds }
 import ./helpers { group_start, passing }
 
@@ -49,6 +50,8 @@ test "the cutoff is estimated before the leader is in" {
   expect first.rows.map(row => row.team) == [0, 1, 2]
   expect arrivals(first) == [time(30), time(32), time(36)]
   expect margins(first) == [300, 180, -60]
+  expect first.rows[2].pace is :needed(target) and target.seconds_per_km == time(3, 23)
+  expect results.pace(2, 0) == :unknown
 
   second = results.forecast(1)
   expect second.cutoff == :unknown and not second.is_complete
@@ -61,6 +64,12 @@ test "plans carry the forecast to a later exchange, and give no result" {
   expect arrivals(second) == [time(60), time(62), time(69)]
   expect second.cutoff == :estimated(time(65))
   expect second.rows[2].margin == -240
+  expect second.rows[2].pace == :needed(Target {
+    cutoff: time(65),
+    meters_left: 10_000,
+    seconds_left: 1799,
+    seconds_per_km: time(2, 59),
+  })
 
   at = Checkpoint { leg: each(0, 1), meters: 10_000 }
   expect results.legs(each(0..3))[at.leg].total is none
@@ -72,6 +81,9 @@ test "the cutoff is firm once the leader is in" {
   first = results.forecast(0)
   expect first.cutoff == :firm(time(35, 40))
   expect margins(first) == [300, 220, -20]
+  expect first.rows[0].pace == :handed_over
+  expect first.rows[2].pace is :needed(target) and target.seconds_per_km == time(3, 31)
+  expect first.rows[2].pace == results.pace(2, 0)
 
   second = results.forecast(1)
   expect arrivals(second) == [time(60, 40), time(62), time(69, 40)]
@@ -85,6 +97,7 @@ test "a team that was sent off has no expected arrival, and leaves the cutoff fi
   first = book.results().forecast(0)
   expect first.cutoff == :firm(time(35, 40)) and first.is_complete
   expect first.rows[2].arrival is none and first.rows[2].margin is none
+  expect first.rows[2].pace == :sent_off
   expect arrivals(book.results().forecast(1)) == [time(60, 40), time(62, 10), time(69, 40)]
 }
 
@@ -93,6 +106,7 @@ test "a disputed runner is left out of the estimate until that's put right" {
   slip = book.enter(passing(0, 0, 5000, time(15, 1)))
   first = book.results().forecast(0)
   expect first.rows[0].arrival is none and first.rows[0].margin is none
+  expect first.rows[0].pace == :unknown
   expect first.cutoff == :estimated(time(37)) and not first.is_complete
 
   book.withdraw(slip)
@@ -122,6 +136,7 @@ test "an arrival is rounded up, and is no faster than the fastest pace" {
   expect arrivals(first) == [time(30, 4), time(20), none]
   expect first.cutoff == :estimated(time(25)) and not first.is_complete
   expect first.rows[2].margin is none
+  expect first.rows[2].pace is :needed(target) and target.seconds_per_km == time(2, 29)
 }
 
 test "a refused plan changes no forecast, and a cleared one gives way to the default" {
@@ -156,6 +171,7 @@ test "a leg with no cutoff has arrivals but no margins, and sends nobody off" {
   expect last.cutoff == :no_cutoff and last.is_complete
   expect arrivals(last) == [time(90), time(92), time(99)]
   expect margins(last) == [none, none, none]
+  expect last.rows.all(row => row.pace == :no_cutoff)
 }
 
 test "a fixed cutoff is firm from the gun, but doesn't stand in for an unknown arrival" {
@@ -167,6 +183,23 @@ test "a fixed cutoff is firm from the gun, but doesn't stand in for an unknown a
   expect first.cutoff == :firm(time(33)) and first.is_complete
   expect margins(first) == [-60, none, none]
   expect arrivals(book.results().forecast(1)) == [time(63), none, none]
+}
+
+test "a pace from the expected start needs no plan, and may be out of reach" {
+  var book = at_halfway()
+  book.set_cutoff(1, :at(time(52, 1)))
+  rows = book.results().forecast(1).rows
+  expect rows.all(row => row.arrival is none)
+  expect rows[1].pace is :needed(Target { seconds_per_km: 120, .. })
+  expect rows[2].pace is :out_of_reach(_)
+}
+
+test "a disputed runner isn't forecast from the expected start" {
+  var book = with_plans()
+  book.set_cutoff(0, :at(time(35)))
+  for clock in [time(40), time(41)] { _ = book.enter(passing(0, 1, 2000, clock)) }
+  row = book.results().forecast(1).rows[0]
+  expect row.arrival is none and row.pace == :unknown
 }
 
 test "an arrival past the clock's limit is unknown" {
