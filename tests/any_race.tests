@@ -2,11 +2,11 @@
 
 import random
 import ../ekiden { Book }
-import ../src/entry { Entry }
+import ../src/entry { Entry, Line }
 import ../src/race { Checkpoint, Cutoff, Leg, Race }
 import ../src/ranking { Ranking, Row }
 import ./helpers { group_start, passing }
-import ./model { Model }
+import ./model { Model, PlanChange }
 
 // A leg takes the least possible time plus a few of these, so that ties and near misses are common.
 const step = 50
@@ -86,6 +86,42 @@ fn random_books(seed: u64) -> List<Book> {
   List.filled_by(20, _ => random_book(edit rng))
 }
 
+// Withdraws every line after some moment, so that the race is often still on.
+fn stop_the_clock(edit rng: random.Rng, edit book: Book) {
+  now = rng.below(2 * least_clock(book.race, book.race.legs.size, 0))
+  for number, line in book.history() {
+    clock = match line.entry {
+      :passing(time) => time.clock
+      :group_start(start) => start.clock
+    }
+
+    if line.state is :stands and clock > now { book.withdraw(number) }
+  }
+}
+
+fn random_plan(edit rng: random.Rng, race: Race) -> PlanChange {
+  leg = rng.below(race.legs.size)
+  least = (race.legs[leg].meters * race.fastest_pace).ceil_div(1000)
+  PlanChange {
+    team: if rng.below(2) == 0 { none } else { rng.below(race.team_count) },
+    leg,
+    seconds: if rng.below(8) == 0 { none } else { i32(least + step * rng.below(5)) },
+  }
+}
+
+// Books from partway through a race, each with the plans that were set in it.
+fn planned_books(seed: u64) -> List<(Book, List<PlanChange>)> {
+  var rng = random.new(seed)
+  List.filled_by(20, _ => {
+    var book = random_book(edit rng)
+    stop_the_clock(edit rng, edit book)
+    changes =
+      List.filled_by(rng.below(5 * book.race.legs.size), _ => random_plan(edit rng, book.race))
+    for change in changes { book.set_plan(change.team, change.leg, change.seconds) }
+    (book, changes)
+  })
+}
+
 fn model_of(book: Book) -> Model {
   Model.new(book.race.team_count, book.race.legs, book.race.fastest_pace, book.history())
 }
@@ -146,6 +182,37 @@ test "the road order and the standings are the model's, at every checkpoint" (se
         expect results.road_order(at) == plain_ranking(model, clocks, starts)
         expect results.standings(at) == plain_ranking(model, totals, before)
       }
+    }
+  }
+}
+
+test "the forecasts are the model's, and plans change no result" (seed: u64) {
+  for (book, changes) in planned_books(seed) {
+    model = model_of(book)
+    results = book.results()
+    expect results.flags() == model.flags()
+    for leg in 0..book.race.legs.size {
+      expect results.forecast(leg) == model.forecast(changes, leg)
+      for team in model.teams() {
+        expect results.legs(team)[leg].total == model.total(team, leg, book.race.legs[leg].meters)
+        expect results.pace(team, leg) == model.pace(team, leg)
+      }
+    }
+  }
+}
+
+test "no forecast moves with a disputed time" (seed: u64) {
+  for (book, _) in planned_books(seed) {
+    before = book.results()
+    for number, line in book.history() {
+      Line { entry: :passing(time), state: :stands } = line else continue
+      if not before.legs(time.team)[time.at.leg].is_disputed { continue }
+
+      var changed = copy book
+      _ = changed.correct(number, passing(time.team, time.at.leg, time.at.meters, time.clock + 7))
+      after = changed.results()
+      if after.timings.disputed != before.timings.disputed { continue }
+      for leg in 0..book.race.legs.size { expect after.forecast(leg) == before.forecast(leg) }
     }
   }
 }

@@ -3,8 +3,9 @@
 
 import ../src/entry { Line }
 import ../src/flags { Flag, Problem }
+import ../src/forecast { ExpectedCutoff, Forecast, ForecastRow }
 import ../src/pace { Pace, Target }
-import ../src/race { Leg }
+import ../src/race { Leg, Seconds }
 
 // A group start is a time at 0 m.
 data Time { team: Int, leg: Int, meters: Int, clock: Int, line: Int }
@@ -221,6 +222,10 @@ fn Model.is_in_untimed(self, team: Int, leg: Int) -> Bool {
 }
 
 pub fn Model.pace(self, team: Int, leg: Int) -> Pace {
+  @pace_between(team, leg, @start(team, leg), @cutoff(leg))
+}
+
+fn Model.pace_between(self, team: Int, leg: Int, start: Int?, deadline: Int?) -> Pace {
   if leg == @legs.size - 1 { return :no_cutoff }
   if @was_sent_off(team, leg + 1) {
     return if @start(team, leg + 1) is none { :unknown } else { :sent_off }
@@ -232,9 +237,9 @@ pub fn Model.pace(self, team: Int, leg: Int) -> Pace {
   if rivals.any(rival => @is_in_untimed(rival, leg)) or @is_disputed(team, leg) { return :unknown }
   if @teams().any(rival => @was_sent_off(rival, leg + 1)) { return :unknown }
 
-  cutoff = @cutoff(leg) else return :unknown
+  cutoff = deadline else return :unknown
   furthest = @times_of(team, leg).last()
-  clock = (furthest?.clock else @start(team, leg)) else return :unknown
+  clock = (furthest?.clock else start) else return :unknown
   meters_left = @legs[leg].meters - (furthest?.meters else 0)
   seconds_left = cutoff - clock - 1
   seconds_per_km = if seconds_left < 0 { 0 } else { seconds_left * 1000 / meters_left }
@@ -243,5 +248,89 @@ pub fn Model.pace(self, team: Int, leg: Int) -> Pace {
     :needed(target)
   } else {
     :out_of_reach(target)
+  }
+}
+
+// One call that set or cleared a plan. The last one for a team and a leg counts.
+pub data PlanChange { team: Int?, leg: Int, seconds: Seconds? }
+
+fn plan_of(changes: [PlanChange], team: Int, leg: Int) -> Seconds? {
+  own = changes.last_where(change => change.leg == leg and change.team == team)?.seconds
+  own else changes.last_where(change => change.leg == leg and change.team is none)?.seconds
+}
+
+// A runner's distances and times, in order.
+fn Model.known_points(self, team: Int, leg: Int) -> List<(Int, Int)> {
+  var points = List<(Int, Int)>()
+  if @start(team, leg) is some(start) { points.push((0, start)) }
+  points
+    + @times_of(team, leg).filter(time => time.meters > 0).map(time => (time.meters, time.clock))
+}
+
+fn Model.arrival(self, team: Int, leg: Int, plan: Seconds?, expected_start: Int?) -> Int? {
+  if @finish(team, leg) is some(finish) { return finish }
+  if @is_disputed(team, leg)
+      or @times.any(time => time.team == team and time.leg > leg)
+      or @times.any(time => time.leg == leg + 1 and time.meters == 0) {
+    return none
+  }
+
+  length = Int(@legs[leg].meters)
+  points = @known_points(team, leg)
+  (meters, clock) = points.last() else return (try expected_start) + (try plan)
+  (run, taken) = (meters - points[0].0, clock - points[0].1)
+  (per_meters, seconds) = if points.size == 1 {
+    (length, Int(try plan))
+  } else if taken * 1000 < run * @fastest_pace {
+    (1000, @fastest_pace)
+  } else {
+    (run, taken)
+  }
+
+  clock + ((length - meters) * seconds + per_meters - 1) / per_meters
+}
+
+fn Model.expected_cutoff(self, leg: Int, arrivals: [Seconds?]) -> ExpectedCutoff {
+  :behind_leader(gap) = @legs[leg].cutoff else {
+    return if @cutoff(leg) is some(clock) { :firm(clock) } else { :no_cutoff }
+  }
+
+  for team in @teams().filter(team => @is_in_untimed(team, leg)) {
+    if not @was_sent_off(team, leg + 1) { return :unknown }
+    if @start(team, leg + 1) is none and @times_of(team, leg).any(time => @is_arrival(time)) {
+      return :unknown
+    }
+  }
+
+  if @cutoff(leg) is some(clock) { return :firm(clock) }
+  known = arrivals.filter_map(arrival => arrival).sorted()
+  if known.is_empty() { :unknown } else { :estimated(Int(known[0]) + gap) }
+}
+
+fn expected_start(before: Forecast, team: Int) -> Int? {
+  arrival = Int(try before.rows[team].arrival)
+  match before.cutoff {
+    :unknown => none
+    :no_cutoff => arrival
+    :firm(clock) | :estimated(clock) => min(arrival, clock)
+  }
+}
+
+pub fn Model.forecast(self, changes: [PlanChange], leg: Int) -> Forecast {
+  before: Forecast? = if leg == 0 { none } else { @forecast(changes, leg - 1) }
+  starts: List<Int?> = @teams().map(team => @start(team, leg) else expected_start(try before, team))
+  arrivals: List<Seconds?> = @teams()
+    .map(team => Seconds.of(try @arrival(team, leg, plan_of(changes, team, leg), starts[team])))
+  cutoff = @expected_cutoff(leg, arrivals)
+  deadline: Int? = if cutoff is :firm(clock) | :estimated(clock) { clock } else { none }
+  Forecast {
+    cutoff,
+    is_complete: not (cutoff is :unknown or (cutoff is :estimated(_) and arrivals.has(none))),
+    rows: @teams().map(team => ForecastRow {
+      team,
+      arrival: arrivals[team],
+      margin: if deadline is some(last) and arrivals[team] is some(at) { last - at } else { none },
+      pace: @pace_between(team, leg, starts[team], deadline),
+    }),
   }
 }
