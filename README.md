@@ -3,7 +3,7 @@
 A library for C that keeps a correctable record of a road relay. Your program keeps the stopwatch
 and the display, and enters checkpoint times, group starts and corrections. The library gives back
 leg times, flags on impossible entries, road order, true standings, places gained, and the pace
-needed to hand over the sash before the cutoff.
+needed to hand over the sash before the cutoff. It also forecasts each exchange.
 
 ## Try it
 
@@ -31,9 +31,49 @@ This console counts teams, legs and lines from 1, and reads times as M:SS or H:M
 |-|-|
 | Set up | `race TEAMS METERS...`, with a length for each leg |
 | Set the cutoff at a leg's end | `cutoff LEG at TIME`, `cutoff LEG behind TIME` or `cutoff LEG none` |
+| Plan a runner's time | `plan TEAM LEG TIME`, with `all` as the team for the leg's default, and `none` as the time to clear it |
 | Enter | `time TEAM LEG METERS TIME`, or `group LEG TIME TEAM...` with the leg that's starting |
 | Put right | `correct LINE time ...`, `correct LINE group ...` or `withdraw LINE` |
-| Look | `show flags`, `show legs TEAM`, `show road LEG METERS`, `show standings LEG METERS` or `show pace TEAM LEG` |
+| Look | `show flags`, `show legs TEAM`, `show road LEG METERS`, `show standings LEG METERS`, `show pace TEAM LEG` or `show forecast LEG` |
+
+## Look ahead
+
+With a cutoff behind the leader, `show pace` has nothing to say until the leader is in. A forecast
+estimates the cutoff before then, and at later exchanges too. Halfway through the first leg:
+
+    race 3 10000 10000 10000
+    cutoff 1 behind 5:00
+    cutoff 2 behind 5:00
+    time 1 1 5000 15:00
+    time 2 1 5000 16:00
+    time 3 1 5000 18:00
+    show forecast 1
+    plan all 2 30:00
+    plan 3 2 34:00
+    show forecast 2
+
+Team 3 is heading to miss the first cutoff by a minute. Its next runner is then expected to be sent
+off at 35:00, and to miss the second by four:
+
+    Forecast for leg 1: the cutoff is estimated at 0:35:00
+     team  arrival   margin  pace
+        1  0:30:00 +0:05:00  3:59 per km for 5000 m
+        2  0:32:00 +0:03:00  3:47 per km for 5000 m
+        3  0:36:00 -0:01:00  3:23 per km for 5000 m
+    Forecast for leg 2: the cutoff is estimated at 1:05:00
+     team  arrival   margin  pace
+        1  1:00:00 +0:05:00  3:29 per km for 10000 m
+        2  1:02:00 +0:03:00  3:17 per km for 10000 m
+        3  1:09:00 -0:04:00  2:59 per km for 10000 m
+
+**A forecast assumes an even pace, so hills mislead it.** A runner whose climb is still to come will
+be later than it says. If the leader has the downhill still to come, the cutoff will be sooner. A
+pace to an estimated cutoff, or from an expected start, is no promise.
+
+A runner goes by their plan until they have two known points, such as their start and a checkpoint,
+and then by their own pace. An incomplete estimate has left out teams with no expected arrival, so
+it may be too late. A forecast is never a result, and NOTES.md has its exact rules. From C, call
+`ekiden_Book_set_plan` and `ekiden_Results_forecast`.
 
 ## Call it from C
 
@@ -75,9 +115,9 @@ int main(void) {
 }
 ```
 
-The book is only in memory, so save your entries and replay them after a restart. Results are a
-snapshot, so ask for new ones after a change. Don't use a book from another thread while it's being
-changed.
+The book is only in memory, so save your entries, cutoffs and plans, and replay them after a restart.
+Results are a snapshot, so ask for new ones after a change. Don't use a book from another thread
+while it's being changed.
 
 An entry that can't belong to the race, such as one for an unknown team, is **refused**. One that
 contradicts other entries or the fastest possible pace is kept and **flagged**, and its times are

@@ -12,8 +12,10 @@ compile test_api
 dist/test_api
 
 compile timebook
-dist/timebook < hosts/c/race.txt > dist/race.out
-diff hosts/c/race.expected dist/race.out
+for name in race forecast; do
+  dist/timebook < "hosts/c/$name.txt" > "dist/$name.out"
+  diff "hosts/c/$name.expected" "dist/$name.out"
+done
 
 status=0
 dist/timebook < hosts/c/mistakes.txt > dist/mistakes.out || status=$?

@@ -2,6 +2,7 @@
 #undef NDEBUG
 #include <assert.h>
 #include <stdio.h>
+#include <stdlib.h>
 #include "ekiden.h"
 
 #define HAS(optional, expected) ((optional).is_some && (optional).value == (expected))
@@ -100,6 +101,64 @@ static void test_extreme_numbers(void) {
   ekiden_drop_Book(&book);
 }
 
+static void set_plan(ekiden_Book *book, ekiden_IntOrNone team, int64_t leg, int32_t seconds) {
+  ekiden_I32OrNone plan = {.is_some = true, .value = seconds};
+  assert(ekiden_Book_set_plan(book, team, leg, plan).kind == ekiden_NothingOrRefusal_ok);
+}
+
+static const ekiden_IntOrNone all_teams = {.is_some = false};
+
+static void test_forecast_with_extreme_numbers(void) {
+  ekiden_Cutoff cutoff = {.kind = ekiden_Cutoff_behind_leader, .behind_leader = INT32_MAX};
+  ekiden_Leg legs[] = {{.meters = INT32_MAX, .cutoff = cutoff}, {.meters = 1}};
+  ekiden_Book book = open_book(2, legs, 2);
+  ekiden_I32OrNone absurd = {.is_some = true, .value = INT32_MIN};
+  assert(ekiden_Book_set_plan(&book, all_teams, 0, absurd).failed == ekiden_Refusal_plan_too_fast);
+  set_plan(&book, all_teams, 0, INT32_MAX);
+  enter(&book, passing(1, 0, 1, INT32_MAX));
+
+  ekiden_Results results;
+  ekiden_Book_results(&book, &results);
+  ekiden_drop_Book(&book);  // Results have their own copy of the plans.
+  assert(ekiden_Results_forecast(&results, INT64_MAX).failed == ekiden_Refusal_no_such_leg);
+  ekiden_Forecast forecast = ekiden_Results_forecast(&results, 0).ok;
+  assert(forecast.cutoff.kind == ekiden_ExpectedCutoff_estimated);
+  assert(forecast.cutoff.estimated == 2LL * INT32_MAX && !forecast.is_complete);
+  assert(HAS(forecast.rows.data[0].margin, INT32_MAX) && !forecast.rows.data[1].arrival.is_some);
+  ekiden_drop_Forecast(&forecast);
+  ekiden_drop_Results(&results);
+}
+
+// Team 0 takes 1,000 s a leg. The others take 1,100 s, so each is sent off 50 s behind team 0.
+static void test_huge_forecast(int32_t teams, int32_t leg_count) {
+  ekiden_Leg *legs = calloc(leg_count, sizeof *legs);
+  assert(legs);
+  for (int leg = 0; leg < leg_count; leg++) {
+    legs[leg].meters = 5000;
+    if (leg < leg_count - 1) {
+      legs[leg].cutoff = (ekiden_Cutoff){.kind = ekiden_Cutoff_behind_leader, .behind_leader = 50};
+    }
+  }
+
+  ekiden_Book book = open_book(teams, legs, leg_count);
+  free(legs);
+  for (int leg = 0; leg < leg_count; leg++) {
+    set_plan(&book, all_teams, leg, 1100);
+    set_plan(&book, (ekiden_IntOrNone){.is_some = true, .value = 0}, leg, 1000);
+  }
+
+  ekiden_Results results;
+  ekiden_Book_results(&book, &results);
+  ekiden_Forecast forecast = ekiden_Results_forecast(&results, leg_count - 1).ok;
+  assert(forecast.rows.size == (size_t)teams);
+  for (int team = 0; team < teams; team++) {
+    assert(HAS(forecast.rows.data[team].arrival, leg_count * 1000 + (team == 0 ? 0 : 150)));
+  }
+  ekiden_drop_Forecast(&forecast);
+  ekiden_drop_Results(&results);
+  ekiden_drop_Book(&book);
+}
+
 // Far more than a real race has: 2,000 teams, timed at each kilometer of ten 20 km legs. A team
 // takes one second longer per leg than the one before it, and the slower ones are sent off.
 static void test_huge_race(void) {
@@ -146,6 +205,9 @@ static void test_huge_race(void) {
 int main(void) {
   test_group_start_and_correction();
   test_extreme_numbers();
+  test_forecast_with_extreme_numbers();
+  test_huge_forecast(200000, 10);
+  test_huge_forecast(10, 200000);
   test_huge_race();
   puts("The C interface works.");
 }

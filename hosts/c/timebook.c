@@ -125,6 +125,16 @@ static bool set_cutoff(void) {
   return done.kind == ekiden_NothingOrRefusal_ok || refused(done.failed);
 }
 
+static bool set_plan(void) {
+  int64_t leg;
+  ekiden_IntOrNone team = {.is_some = !skip_word("all")};
+  if ((team.is_some && !read_index(&team.value)) || !read_index(&leg)) return false;
+  ekiden_I32OrNone plan = {.is_some = !skip_word("none")};
+  if ((plan.is_some && !read_time(&plan.value)) || !read_end()) return false;
+  ekiden_NothingOrRefusal done = ekiden_Book_set_plan(&book, team, leg, plan);
+  return done.kind == ekiden_NothingOrRefusal_ok || refused(done.failed);
+}
+
 // A group start's teams are put in `teams`.
 static bool read_entry(ekiden_Entry *entry, int64_t *teams) {
   if (skip_word("time")) {
@@ -238,26 +248,76 @@ static bool show_ranking(const ekiden_Results *results, bool is_road) {
   return true;
 }
 
+static void print_pace(ekiden_Pace pace) {
+  switch (pace.kind) {
+  case ekiden_Pace_needed: {
+    ekiden_Target target = pace.needed;
+    printf("%" PRId64 ":%02d per km for %" PRId32 " m", target.seconds_per_km / 60,
+           (int)(target.seconds_per_km % 60), target.meters_left);
+    break;
+  }
+  case ekiden_Pace_out_of_reach: printf("the cutoff is out of reach"); break;
+  case ekiden_Pace_unknown: printf("the pace is unknown"); break;
+  case ekiden_Pace_no_cutoff: printf("there's no cutoff"); break;
+  case ekiden_Pace_handed_over: printf("the sash was handed over"); break;
+  case ekiden_Pace_sent_off: printf("the next runner was sent off"); break;
+  }
+}
+
 static bool show_pace(const ekiden_Results *results) {
   int64_t team, leg;
   if (!read_index(&team) || !read_index(&leg) || !read_end()) return false;
   ekiden_PaceOrRefusal pace = ekiden_Results_pace(results, team, leg);
   if (pace.kind != ekiden_PaceOrRefusal_ok) return refused(pace.failed);
   printf("Team %" PRId64 ", leg %" PRId64 ": ", team + 1, leg + 1);
-  switch (pace.ok.kind) {
-  case ekiden_Pace_needed: {
-    ekiden_Target target = pace.ok.needed;
-    printf("%" PRId64 ":%02d per km for %" PRId32 " m to beat the cutoff at %s\n",
-           target.seconds_per_km / 60, (int)(target.seconds_per_km % 60), target.meters_left,
-           time_cell(target.cutoff).text);
+  print_pace(pace.ok);
+  if (pace.ok.kind == ekiden_Pace_needed) {
+    printf(" to beat the cutoff at %s", time_cell(pace.ok.needed.cutoff).text);
+  }
+  putchar('\n');
+  return true;
+}
+
+static void print_cutoff(ekiden_ExpectedCutoff cutoff) {
+  switch (cutoff.kind) {
+  case ekiden_ExpectedCutoff_unknown: printf("the cutoff is unknown"); break;
+  case ekiden_ExpectedCutoff_no_cutoff: printf("there's no cutoff"); break;
+  case ekiden_ExpectedCutoff_firm:
+    printf("the cutoff is firm at %s", time_cell(cutoff.firm).text);
+    break;
+  case ekiden_ExpectedCutoff_estimated:
+    printf("the cutoff is estimated at %s", time_cell(cutoff.estimated).text);
     break;
   }
-  case ekiden_Pace_out_of_reach: puts("the cutoff is out of reach"); break;
-  case ekiden_Pace_unknown: puts("the pace is unknown"); break;
-  case ekiden_Pace_no_cutoff: puts("there's no cutoff"); break;
-  case ekiden_Pace_handed_over: puts("the sash was handed over"); break;
-  case ekiden_Pace_sent_off: puts("the next runner was sent off"); break;
+}
+
+static Cell margin_or_unknown(ekiden_IntOrNone margin) {
+  if (!margin.is_some || margin.value == 0) return time_or_unknown(margin);
+  Cell cell;
+  snprintf(cell.text, sizeof cell.text, "%c%.30s", margin.value > 0 ? '+' : '-',
+           time_cell(imaxabs(margin.value)).text);
+  return cell;
+}
+
+static bool show_forecast(const ekiden_Results *results) {
+  int64_t leg;
+  if (!read_index(&leg) || !read_end()) return false;
+  ekiden_ForecastOrRefusal forecast = ekiden_Results_forecast(results, leg);
+  if (forecast.kind != ekiden_ForecastOrRefusal_ok) return refused(forecast.failed);
+  printf("Forecast for leg %" PRId64 "%s: ", leg + 1,
+         forecast.ok.is_complete ? "" : " (incomplete)");
+  print_cutoff(forecast.ok.cutoff);
+  puts("\n team  arrival   margin  pace");
+  bool has_cutoff = forecast.ok.cutoff.kind != ekiden_ExpectedCutoff_no_cutoff;
+  for (size_t i = 0; i < forecast.ok.rows.size; i++) {
+    ekiden_ForecastRow row = forecast.ok.rows.data[i];
+    printf("%5" PRId64 " %8s %8s  ", row.team + 1,
+           row.arrival.is_some ? time_cell(row.arrival.value).text : "unknown",
+           has_cutoff ? margin_or_unknown(row.margin).text : "-");
+    print_pace(row.pace);
+    putchar('\n');
   }
+  ekiden_drop_Forecast(&forecast.ok);
   return true;
 }
 
@@ -269,6 +329,7 @@ static bool show(void) {
                  : skip_word("road")      ? show_ranking(&results, true)
                  : skip_word("standings") ? show_ranking(&results, false)
                  : skip_word("pace")      ? show_pace(&results)
+                 : skip_word("forecast")  ? show_forecast(&results)
                                           : complain("there's no such thing to show");
   ekiden_drop_Results(&results);
   return is_good;
@@ -280,6 +341,7 @@ static bool run_command(void) {
   if (skip_word("race")) return open_book();
   if (!is_open) return complain("begin with: race TEAMS METERS...");
   if (skip_word("cutoff")) return set_cutoff();
+  if (skip_word("plan")) return set_plan();
   if (skip_word("correct")) return read_index(&line) && write_entry(&line);
   if (skip_word("withdraw")) return withdraw();
   if (skip_word("show")) return show();
