@@ -138,13 +138,16 @@ A cutoff behind the leader goes by the first undisputed arrival in the book, whi
 ## What's proved
 
 These hold for every race and every book, for calls that return. The claims are on the exported
-functions and in proved.stet, and src/possible.stet defines what's impossible or late.
+functions and in proved.stet. src/possible.stet defines what's impossible or late, and
+src/expected.stet what a forecast promises.
 
-- **The book.** A valid race, entry, correction or cutoff is accepted and kept as given. A refused
-  call changes nothing. A correction or a withdrawal strikes out just one line, and erases nothing.
-- **Corrections.** After a correction, the legs, rankings, paces and flags are as if the right entry
-  had been made at first, and after a withdrawal, as if the line had never been written. The order
-  of the entries doesn't matter, and nor do repeats. Only the line numbers in flags can differ.
+- **The book.** A valid race, entry, correction, cutoff or plan is accepted and kept as given. A
+  refused call changes nothing. A correction or a withdrawal strikes out just one line, and erases
+  nothing.
+- **Corrections.** After a correction, the legs, rankings, paces, forecasts and flags are as if the
+  right entry had been made at first, and after a withdrawal, as if the line had never been written.
+  The order of the entries doesn't matter, and nor do repeats. Only the line numbers in flags can
+  differ.
 - **Entries are used.** Every time and group start on a line that stands is shown as entered, unless
   its runner is disputed. No other start, finish or road-order time is shown, apart from the gun at
   0. A runner is disputed only if a flag names one of their lines, or the wave that they left in.
@@ -174,6 +177,19 @@ functions and in proved.stet, and src/possible.stet defines what's impossible or
   and is the slowest whole-second one that arrives with a second to spare. It's out of reach only if
   the race's fastest pace wouldn't do, and unknown only if a time that it needs is missing or
   disputed, or the runner may already be in.
+- **Plans change no result:** no leg time, total, place, flag or pace from `Results.pace`.
+- **A forecast** has a row for each team, in order. A known finish is its arrival, and a margin is
+  the cutoff minus the arrival. A cutoff is firm if it's fixed or behind the first known arrival,
+  and otherwise is estimated from the earliest expected one. It's unknown just when there's none of
+  those, or it's a gap and a team that may have led is in at an unknown time.
+- **A forecast is possible.** Each arrival and each pace to run goes on from the runner's furthest
+  undisputed point, or else from an expected start that's grounded in the same way. None beats the
+  fastest pace from there, or by more than the clock's rounding from the runner's known start. A
+  disputed runner has no arrival, margin or pace to run, and nor does a next runner with no known
+  point.
+- **A forecast's pace,** where it gives one, is the slowest whole-second one that beats the expected
+  cutoff with a second to spare. Whenever `Results.pace` gives a pace to run, the forecast has the
+  same one, and the same cutoff, marked firm.
 - **No call overflows,** or indexes out of range. One can still abort if memory runs out, or if C
   passes an invalid `kind` or enum value, which is checked at run time.
 
@@ -183,12 +199,16 @@ functions and in proved.stet, and src/possible.stet defines what's impossible or
   one slip doesn't flag all of a team's later times.
 - That a team isn't flagged for handing over between two waves, or before a start that was held
   back.
+- The exact expected arrival of a runner who isn't in, which plan it uses, and that it's given
+  whenever it can be. The same goes for an expected start, and for giving a pace that only the
+  forecast has. So it's only tested that an average pace uses no disputed time.
 - The reason that's given for a refusal, the order of teams that tie, the `seconds_per_km` of a pace
   that's out of reach, and the C callers.
 
 The tests include races of many shapes against a plain model (tests/model.tests), made-up races
 whose true times are known, and books of random nonsense. A race of 2,000 teams and 400,000 entries
-is run from C, and takes about 0.1 s and 60 MB.
+is run from C, and takes about 0.1 s and 60 MB. A forecast works through every team on each leg up
+to its own, and takes about 0.2 s for 200,000 teams on ten legs.
 
 A wrong time that's plausible can't be detected. Nor can a forgotten group start, if the team came
 in before the exchange closed, or the book has no cutoff or group start there. NOTES.md has the

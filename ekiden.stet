@@ -21,6 +21,7 @@ pub type Book {
   pub readonly plans: Plans,
 }
   claim every line in @lines { line.entry.fits(@race) }
+  claim @plans.fit(@race)
 
 // Opens an empty book. Times that mean running faster than `fastest_pace` are impossible.
 export fn Book.new(team_count: i32, legs: [Leg], fastest_pace: SecondsPerKm) -> Book fails Refusal {
@@ -132,7 +133,7 @@ export fn Book.history(self) -> List<Line> {
 // Reconciles the lines that stand. Free the results with `ekiden_drop_Results`.
 export fn Book.results(self) -> Results {
   claim result.timings.race == @race and result.timings.is_from(@lines)
-  claim result.is_of(@race, standing_marks(@lines))
+  claim result.is_of(@race, standing_marks(@lines)) and identical(result.plans, @plans)
 
   // Every entry is used, unless its runner is disputed.
   claim result.timings.uses_all()

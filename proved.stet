@@ -3,10 +3,10 @@
 import ./ekiden { Book }
 import ./src/flags { Flag }
 import ./src/marks { Mark, same_marks, say_the_same, standing_marks }
-import ./src/possible { is_reachable, is_too_soon, ran_through }
-import ./src/race { Checkpoint, start_of }
+import ./src/possible { is_possible, is_reachable, is_too_soon, ran_through }
+import ./src/race { Checkpoint, Race, start_of }
 import ./src/results { Results }
-import ./src/timings { is_total_of }
+import ./src/timings { Timings, is_total_of }
 
 // The standings at the end of a leg use exactly the total that the team's own legs show.
 pub proof fn standings_use_the_total(results: Results, leg: Int) {
@@ -43,7 +43,8 @@ pub proof fn standings_count_a_part_of_a_leg(results: Results, at: Checkpoint, t
 
 // Only what the standing lines say counts, and not their order, their repeats or what was struck
 // out. With the claims of `Book.correct`, the results after a correction are as if the right entry
-// had been made at first. Only the flags' line numbers can differ.
+// had been made at first. Only the flags' line numbers can differ. The books may have any plans, so
+// plans change no result either.
 pub proof fn history_is_ignored(book: Book, other: Book) {
   require book.race == other.race and say_the_same(book.lines, other.lines)
 
@@ -68,6 +69,12 @@ pub proof fn history_is_ignored(book: Book, other: Book) {
   claim every at, flag in book.results().flags() {
     twin = other.results().flags()[at]
     flag.problem == twin.problem and flag.team == twin.team and flag.leg == twin.leg
+  }
+
+  claim every leg in 0..book.race.legs.size {
+    if identical(book.plans, other.plans) {
+      book.results().forecast(leg) == other.results().forecast(leg)
+    }
   }
 
   same_marks(book.lines, other.lines)
@@ -105,6 +112,19 @@ pub proof fn disputed_runner_has_no_result(results: Results, team: Int, leg: Int
       every row in results.standings(at).rows { row.team != team or row.is_unknown() }
     }
   }
+}
+
+// A disputed runner has no forecast, and nor has a teammate who'd have to start from it.
+pub proof fn disputed_runner_has_no_forecast(results: Results, team: Int, leg: Int) {
+  require 0 <= team < results.timings.race.team_count and 0 <= leg < results.timings.race.legs.size
+  require results.timings.is_disputed(team, leg)
+    or (leg > 0
+      and results.timings.is_disputed(team, leg - 1)
+      and results.timings.is_lost(team, leg))
+
+  spec row = results.forecast(leg).rows[team]
+  claim row.arrival is none and row.margin is none
+  claim row.pace is :unknown | :no_cutoff | :sent_off
 }
 
 // A time that's on a standing line is shown just as it was entered, unless its runner is disputed.
@@ -182,6 +202,67 @@ pub proof fn no_leg_is_too_fast(book: Book, team: Int, leg: Int) {
     } else if timings.entered(team, race.end_of(leg - 1)) is some(start) {
       race.best_millis_of_leg(leg - 1)
       prove marks.has(start) and ran_through(marks, team, start.at, finish.at)
+    }
+  }
+}
+
+// Nor is a runner ever expected to take less than that, counting the part that they've already run.
+pub proof fn no_forecast_is_too_fast(book: Book, team: Int, leg: Int) {
+  require 0 <= team < book.race.team_count and 0 <= leg < book.race.legs.size
+
+  spec timings = book.results().timings
+  spec row = book.results().forecast(leg).rows[team]
+  claim if timings.start(team, leg) is some(start) and row.arrival is some(arrival) {
+    (arrival - start + 1) * 1000 > book.race.legs[leg].meters * book.race.fastest_pace
+  }
+
+  spec race = book.race
+  spec marks = standing_marks(book.lines)
+  if timings.start(team, leg) is some(start) and row.arrival is some(arrival) {
+    if timings.finish(team, leg) is some(finish) {
+      no_split_is_too_fast(race, marks, timings, Mark { team, at: race.end_of(leg), clock: finish })
+      prove arrival == finish
+    } else if timings.last_seen(team, leg) is some((meters, clock)) {
+      prove (arrival - clock) * 1000 >= (race.legs[leg].meters - meters) * race.fastest_pace
+      if meters > 0 {
+        no_split_is_too_fast(race, marks, timings, Mark {
+          team,
+          at: Checkpoint { leg, meters },
+          clock,
+        })
+      }
+
+      prove (clock - start + 1) * 1000 > meters * race.fastest_pace
+    }
+  }
+}
+
+// An undisputed time needs no more than the fastest pace from the runner's start.
+proof fn no_split_is_too_fast(race: Race, marks: [Mark], timings: Timings, mark: Mark) {
+  require timings.race == race
+    and timings.holds(marks)
+    and timings.uses_all()
+    and is_possible(timings, marks)
+  require marks.has(mark) and mark.fits(race)
+
+  spec team = mark.team
+  spec leg = mark.at.leg
+  claim if not timings.is_disputed(team, leg) and timings.start(team, leg) is some(start) {
+    (mark.clock - start + 1) * 1000 > mark.at.meters * race.fastest_pace
+  }
+
+  race.best_millis_into_leg(mark.at)
+  if mark.at.meters > 0
+      and not timings.is_disputed(team, leg)
+      and timings.start(team, leg) is not none {
+    prove is_reachable(mark, race, marks, timings.disputed)
+    if leg == 0 {
+      prove ran_through(marks, team, start_of(0), mark.at)
+    } else if timings.entered(team, start_of(leg)) is some(start) {
+      prove marks.has(start) and ran_through(marks, team, start.at, mark.at)
+    } else if timings.entered(team, race.end_of(leg - 1)) is some(start) {
+      race.best_millis_of_leg(leg - 1)
+      prove marks.has(start) and ran_through(marks, team, start.at, mark.at)
     }
   }
 }

@@ -2,7 +2,11 @@
 
 import ./arrival { projected_arrival }
 import ./exchange { cutoff_clock }
-import ./pace { Pace, is_in_untimed, pace_to_beat, pace_without_target }
+import ./expected {
+  agrees_with, is_expected_cutoff, is_forecast_for, is_grounded, is_pace_from, is_start_after,
+  may_be_leader, runs_from,
+}
+import ./pace { Pace, is_in_untimed, pace_of, pace_to_beat, pace_without_target }
 import ./plans { Plans }
 import ./race { Meters, Seconds }
 import ./timings { Timings }
@@ -32,18 +36,32 @@ pub data Forecast {
 // Takes the legs in order, since each one's forecast says when the next runners should set off.
 pub fn forecast_of(timings: Timings, plans: Plans, leg: Int) -> Forecast {
   require 0 <= leg < timings.race.legs.size
-
-  var starts: List<Seconds?> = List.filled(timings.race.team_count, 0)
-  for earlier in 0..leg {
-    starts = forecast_from(timings, plans, earlier, starts).next_starts()
+  proved require plans.fit(timings.race)
+  claim is_forecast_for(result, timings, leg) and is_grounded(result, timings, leg)
+  claim every row in result.rows {
+    agrees_with(pace_of(timings, row.team, leg), row, result.cutoff)
   }
 
-  forecast_from(timings, plans, leg, starts)
+  var forecast =
+    forecast_from(timings, plans, 0, List.filled(timings.race.team_count, some(Seconds(0))))
+  for done in 0..leg {
+    invariant is_forecast_for(forecast, timings, done) and is_grounded(forecast, timings, done)
+
+    forecast = forecast_from(timings, plans, done + 1, forecast.next_starts())
+  }
+
+  forecast
 }
 
 // `starts` has each team's expected start on this leg.
 fn forecast_from(timings: Timings, plans: Plans, leg: Int, starts: [Seconds?]) -> Forecast {
   require 0 <= leg < timings.race.legs.size and starts.size == timings.race.team_count
+  proved require plans.fit(timings.race)
+  claim is_forecast_for(result, timings, leg)
+  claim every team, row in result.rows { runs_from(row, starts[team], result.cutoff, timings, leg) }
+  claim every row in result.rows {
+    agrees_with(pace_of(timings, row.team, leg), row, result.cutoff)
+  }
 
   // After a group start, a team with no finish was either sent off or has presumably come in.
   has_group_start = not timings.group_starts(leg + 1).is_empty()
@@ -73,6 +91,7 @@ fn forecast_from(timings: Timings, plans: Plans, leg: Int, starts: [Seconds?]) -
 
 fn expected_cutoff(timings: Timings, leg: Int, arrivals: [Seconds?]) -> ExpectedCutoff {
   require 0 <= leg < timings.race.legs.size
+  claim is_expected_cutoff(result, timings, leg, arrivals) and result.is_in_range()
 
   match timings.race.legs[leg].cutoff {
     :no_cutoff => :no_cutoff
@@ -89,6 +108,7 @@ fn expected_cutoff(timings: Timings, leg: Int, arrivals: [Seconds?]) -> Expected
 // Whether a team is in, at a time that isn't known, and so may have been the first.
 fn may_have_led(timings: Timings, team: Int, leg: Int) -> Bool {
   require 0 <= leg < timings.race.legs.size
+  claim result == may_be_leader(timings, team, leg)
 
   if not is_in_untimed(timings, team, leg) { return false }
 
@@ -108,6 +128,8 @@ fn pace_to(
   expected_start: Seconds?,
 ) -> Pace {
   require 0 <= leg < timings.race.legs.size
+  proved require cutoff.is_in_range() and timings.finish(team, leg) is none
+  claim is_pace_from(result, expected_start, cutoff, timings, team, leg)
 
   if timings.is_disputed(team, leg) { return :unknown }
   deadline = cutoff.clock() else return :unknown
@@ -123,10 +145,22 @@ fn ExpectedCutoff.clock(self) -> Int? {
   }
 }
 
-fn ExpectedCutoff.margin(self, arrival: Seconds?) -> Int? { (try @clock()) - (try arrival) }
+fn ExpectedCutoff.margin(self, arrival: Seconds?) -> Int? {
+  proved require @is_in_range()
+
+  (try @clock()) - (try arrival)
+}
+
+// A gap can take a cutoff past the clock's limit, but only by as much again.
+spec fn ExpectedCutoff.is_in_range(self) -> Bool {
+  if @clock() is some(clock) { -(1 << 32) <= clock <= 1 << 32 }
+}
 
 // Each of the next runners leaves with the sash, or at the cutoff if that's earlier.
 fn Forecast.next_starts(self) -> List<Seconds?> {
+  claim result.size == @rows.size
+  claim every team, start in result { is_start_after(start, @rows[team], @cutoff) }
+
   @rows.map(row => {
     if @cutoff is :no_cutoff { return row.arrival }
     Seconds.of(min(Int(try row.arrival), try @cutoff.clock()))

@@ -98,14 +98,8 @@ pub spec fn is_pace_for(pace: Pace, timings: Timings, team: Int, leg: Int) -> Bo
   if not 0 <= leg < race.legs.size { return false }
   has_cutoff = leg < race.legs.size - 1 and race.legs[leg].cutoff is not :no_cutoff
   match pace {
-    // The pace is enough, and one that's a second slower per km isn't.
-    :needed(target) => is_target_for(target, timings, team, leg)
-      and target.seconds_per_km >= race.fastest_pace
-      and target.is_met_at(target.seconds_per_km)
-      and not target.is_met_at(target.seconds_per_km + 1)
-    // Nobody is told to give up who could still make it.
-    :out_of_reach(target) =>
-      is_target_for(target, timings, team, leg) and not target.is_met_at(race.fastest_pace)
+    :needed(target) | :out_of_reach(target) =>
+      is_target_for(target, timings, team, leg) and is_answer_to(target, pace, race.fastest_pace)
     :handed_over =>
       timings.finish(team, leg) is not none and not timings.was_sent_off(team, leg + 1)
     :sent_off => timings.was_sent_off(team, leg + 1) and not timings.is_disputed(team, leg + 1)
@@ -119,6 +113,15 @@ pub spec fn is_pace_for(pace: Pace, timings: Timings, team: Int, leg: Int) -> Bo
         and (is_in_doubt(timings, team, leg) or timings.is_lost(team, leg))
     }
   }
+}
+
+// A pace that's needed is enough, and one that's a second slower per km isn't. Nobody is told to
+// give up who could still make it.
+pub spec fn is_answer_to(target: Target, pace: Pace, fastest: Int) -> Bool {
+  if pace is not :needed(_) { return not target.is_met_at(fastest) }
+  target.seconds_per_km >= fastest
+    and target.is_met_at(target.seconds_per_km)
+    and not target.is_met_at(target.seconds_per_km + 1)
 }
 
 // The target runs from where the runner was last timed to the leg's real cutoff.
@@ -135,7 +138,7 @@ spec fn is_target_for(target: Target, timings: Timings, team: Int, leg: Int) -> 
     )
 }
 
-spec fn Target.last_timed(self) -> Int { @cutoff - 1 - @seconds_left }
+pub spec fn Target.last_timed(self) -> Int { @cutoff - 1 - @seconds_left }
 
 spec fn Target.is_met_at(self, seconds_per_km: Int) -> Bool {
   is_in_time(@last_timed(), @meters_left, seconds_per_km, @cutoff)
@@ -154,7 +157,7 @@ spec fn is_in_doubt(timings: Timings, team: Int, leg: Int) -> Bool {
 }
 
 // The team has a mark at the exchange or beyond, but its time at the exchange isn't known.
-spec fn has_no_arrival_time(timings: Timings, team: Int, leg: Int) -> Bool {
+pub spec fn has_no_arrival_time(timings: Timings, team: Int, leg: Int) -> Bool {
   0 <= leg < timings.race.legs.size and timings.finish(team, leg) is none and any mark: Mark {
     timings.has(mark)
       and mark.team == team

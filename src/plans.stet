@@ -16,6 +16,10 @@ pub fn Plans.for_runner(self, team: Int, leg: Int) -> Seconds? {
   @get(team, leg) else @get(none, leg)
 }
 
+pub spec fn Plans.fit(self, race: Race) -> Bool {
+  every (_, leg), seconds in @seconds { is_possible_plan(seconds, race, leg) }
+}
+
 pub fn Plans.set(edit self, race: Race, team: Int?, leg: Int, plan: Seconds?) fails Refusal {
   if team is some(number) { race.check_team(number) }
   race.check_leg(leg)

@@ -118,6 +118,11 @@ pub proof fn Race.best_millis_of_leg(self, leg: Int) {
   claim leg + 1 == @legs.size or @best_millis(@end_of(leg)) == @best_millis(start_of(leg + 1))
 }
 
+pub proof fn Race.best_millis_into_leg(self, at: Checkpoint) {
+  require 0 <= at.leg < @legs.size
+  claim @best_millis(at) - @best_millis(start_of(at.leg)) == at.meters * @fastest_pace
+}
+
 // The least that the clock can advance while a team goes between two spots. It's rounded down,
 // since the clock drops fractions of a second.
 pub fn Race.least_seconds(self, from: Checkpoint, to: Checkpoint) -> i128 {

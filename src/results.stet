@@ -1,6 +1,7 @@
 // What a book's entries add up to.
 
 import ./entry { Line }
+import ./expected { agrees_with, is_forecast_for, is_grounded }
 import ./flags { Clash, Flag, flags_for }
 import ./forecast { Forecast, forecast_of }
 import ./marks { Mark, is_in_order, standing_marks }
@@ -15,6 +16,7 @@ import ./timings { Timings, is_total_of, total_of }
 
 // The results as of one moment. Later entries don't change them, so ask the book again.
 pub type Results { pub readonly timings: Timings, flagged: List<Flag>, pub readonly plans: Plans }
+  claim @plans.fit(@timings.race)
 
 // One runner's leg. A value that's none is unknown.
 pub data LegResult {
@@ -33,6 +35,8 @@ pub data LegResult {
 
 pub fn Results.of(race: Race, lines: [Line], plans: Plans) -> Results {
   proved require every line in lines { line.entry.fits(race) }
+  proved require plans.fit(race)
+  claim identical(result.plans, plans)
   claim result.timings.race == race and result.timings.is_from(lines)
   claim result.is_of(race, standing_marks(lines))
   claim result.heeds_flags(lines) and result.disputes_only_for_flags(lines)
@@ -219,6 +223,15 @@ export fn Results.pace(self, team: Int, leg: Int) -> Pace fails Refusal {
 // Says when each team is expected at the end of `leg`, how that compares with the cutoff, and what
 // pace would beat it. Free the result with `ekiden_drop_Forecast`.
 export fn Results.forecast(self, leg: Int) -> Forecast fails Refusal {
+  claim succeeds == (0 <= leg < @timings.race.legs.size)
+  claim if succeeds {
+    is_forecast_for(result, @timings, leg) and is_grounded(result, @timings, leg)
+  }
+
+  claim if succeeds {
+    every row in result.rows { agrees_with(@pace(row.team, leg), row, result.cutoff) }
+  }
+
   @timings.race.check_leg(leg)
   forecast_of(@timings, @plans, leg)
 }

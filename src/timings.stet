@@ -218,6 +218,7 @@ pub fn Timings.finish(self, team: Int, leg: Int) -> Seconds? {
 // Returns a runner's start, or if that isn't known, the first spot where they were timed.
 pub fn Timings.first_seen(self, team: Int, leg: Int) -> (Meters, Seconds)? {
   require 0 <= leg < @race.legs.size
+  claim if result is some((meters, _)) { meters >= 0 }
 
   if @is_disputed(team, leg) { return none }
   if @start(team, leg) is some(start) { return (0, start) }
