@@ -5,8 +5,8 @@
   incomplete when a gap cutoff is estimated without some team, or is unknown. With a firm cutoff or
   none, the team's row just says unknown.
 - **Was a team sent off, if its arrival and its group start are both disputed?** We can't tell, and
-  it may have been the leader. So a gap cutoff is unknown there, by rule 8. The alternative takes the
-  group start as entered, and calls a cutoff firm that may be too late.
+  it may have been the leader. So a gap cutoff is unknown there, by rule 8. The alternative takes
+  the group start as entered, and calls a cutoff firm that may be too late.
 - **What if a fixed cutoff is before any team could reach the exchange?** The next runners are still
   expected to leave then, though the book would flag such a group start. The alternative is to make
   their arrivals unknown.
@@ -39,8 +39,8 @@
   aren't disputed, back to its latest group start, and against the gun. So one slip doesn't flag all
   the rest.
 - A group start that's before the fastest possible team could reach the exchange is flagged, and has
-  no bearing on whether other teams were late. Any later time is accepted, even one before the team's
-  previous runner set off.
+  no bearing on whether other teams were late. Any later time is accepted, even one before the
+  team's previous runner set off.
 - A runner may be in a group start in the very second that the teammate arrives, or not. The entry
   decides.
 - While a flag stands, every time of the runners that its lines are about is unknown. For a group

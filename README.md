@@ -179,14 +179,13 @@ src/expected.stet what a forecast promises.
   disputed, or the runner may already be in.
 - **Plans change no result:** no leg time, total, place, flag or pace from `Results.pace`.
 - **A forecast** has a row for each team, in order. A known finish is its arrival, and a margin is
-  the cutoff minus the arrival. A cutoff is firm if it's fixed or behind the first known arrival,
-  and otherwise is estimated from the earliest expected one. It's unknown just when there's none of
-  those, or it's a gap and a team that may have led is in at an unknown time.
-- **A forecast is possible.** Each arrival and each pace to run goes on from the runner's furthest
-  undisputed point, or else from an expected start that's grounded in the same way. None beats the
-  fastest pace from there, or by more than the clock's rounding from the runner's known start. A
-  disputed runner has no arrival, margin or pace to run, and nor does a next runner with no known
-  point.
+  the cutoff minus the arrival. A fixed cutoff is firm. A gap is firm behind the first known
+  arrival, or else estimated from the earliest expected one. It's unknown just when there's neither,
+  or a team that may have led is in at an unknown time.
+- **A forecast is possible.** No runner is expected in, or given a pace to run, faster than the
+  fastest pace from their furthest undisputed point, or with none, from their expected start. Nor do
+  they beat it from their known start by more than the clock's rounding. A disputed runner has no
+  arrival, margin or pace to run, and nor does the next runner without a known point.
 - **A forecast's pace,** where it gives one, is the slowest whole-second one that beats the expected
   cutoff with a second to spare. Whenever `Results.pace` gives a pace to run, the forecast has the
   same one, and the same cutoff, marked firm.
