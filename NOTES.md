@@ -1,15 +1,10 @@
 # Notes
 
 ## Open questions about the spec
-- **Is a forecast incomplete if an arrival is unknown, but the cutoff doesn't need it?** No. It's
-  incomplete when a gap cutoff is estimated without some team, or is unknown. With a firm cutoff or
-  none, the team's row just says unknown.
-- **Was a team sent off, if its arrival and its group start are both disputed?** We can't tell, and
-  it may have been the leader. So a gap cutoff is unknown there, by rule 8. The alternative takes
-  the group start as entered, and calls a cutoff firm that may be too late.
-- **What if a fixed cutoff is before any team could reach the exchange?** The next runners are still
-  expected to leave then, though the book would flag such a group start. The alternative is to make
-  their arrivals unknown.
+- **Should the console say which lines a shift wrote?** By rule 5, a shift strikes out each line
+  that it moves and writes a new one, and a later `correct` or `withdraw` needs the new number. The
+  ticket has the console print just `moved N`, so the timekeeper counts on from the last line. The
+  alternative is to print each old and new number too.
 
 ## Rules that must always hold
 1. A team's total is exactly the sum of its runners' leg times, in whole seconds, including after a
@@ -27,6 +22,9 @@
    today's pace, which is the one that `Results.pace` gives.
 8. No forecast rests on a disputed time, or has a runner beat the fastest pace.
 9. Whenever the book gives a pace to run today, the forecast has the same cutoff and pace.
+10. A shift moves all of its checkpoint's times by the same amount, and no other time.
+11. Shifting straight back by the same amount restores every leg time, total, place, pace and
+    forecast.
 
 ## Other rules
 - A team with a missed exchange time has no rank at the finish, but has its place on the road.
@@ -59,6 +57,18 @@
   leader while any team is known to be in but its time is missing or disputed.
 - A time or a distance is at most 2,147,483,647, and a race has at most 2^30 legs.
 
+### Shifts
+- A shift moves every time that stands at exactly its checkpoint, flagged or not. At an exchange,
+  the group starts onto the next leg move too, even if nobody has arrived yet.
+- It's a correction of each of those lines, so rule 5 covers it. The new lines go at the end of the
+  book, in the order of the old ones.
+- Its count is of lines. So a group start counts once however many teams it names, and a time that
+  was entered twice counts twice.
+- Times that are entered afterwards are taken as typed. Plans and fixed cutoffs don't move, and a
+  cutoff behind the leader follows the leader's new time. Flags come and go by the usual rules.
+- It's refused for the first of these that fits: a checkpoint that isn't on the course, a shift of
+  zero, nothing to move, or a time that would go below zero or past the clock's limit.
+
 ### The forecast
 - A plan is the time that a runner should take for a leg. It's one team's, or the leg's default for
   teams without their own. Replacing or clearing the default leaves the teams' own plans alone.
@@ -73,13 +83,17 @@
      between the first and the furthest, but no faster than the fastest pace.
   4. With one, they go on from it at the plan's even pace.
   5. With none, they take the planned time from their expected start. That's the teammate's expected
-     arrival, or that exchange's expected cutoff if there's a cutoff and it's earlier.
+     arrival, or that exchange's expected cutoff if there's a cutoff and it's earlier. A fixed
+     cutoff counts even if it's before any team could reach the exchange.
 - An arrival is rounded up to a whole second. It's unknown if anything that it needs is unknown, or
   if it passes the clock's limit.
 - A fixed cutoff is firm, and so is a gap after the first known arrival. Until there is one, the gap
   runs from the earliest expected arrival, and is estimated. Teams with no expected arrival are then
-  left out, and the forecast says that it's incomplete.
+  left out.
+- A forecast is incomplete just when a gap cutoff is estimated without some team, or is unknown.
+  With a firm cutoff or none, an unknown arrival only shows in the team's row.
 - A gap cutoff is unknown while a team that wasn't sent off there is known to be in, with its time
-  missing or disputed.
+  missing or disputed. A team whose arrival and group start are both disputed may have been the
+  leader, so it doesn't count as sent off.
 - A forecast's pace follows the rules of today's, and needs no plan for the leg. But it runs to the
   expected cutoff, and from the expected start if the runner has no known point.
