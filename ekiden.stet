@@ -7,7 +7,7 @@ import ./src/entry { Entry, Line, LineState }
 import ./src/marks { Mark, say_the_same, standing_marks }
 import ./src/plans { Plans, is_possible_plan }
 import ./src/possible { has_no_late_handover, is_possible }
-import ./src/race { Cutoff, Leg, Race, Seconds, SecondsPerKm, is_course }
+import ./src/race { Checkpoint, Cutoff, Leg, Race, Seconds, SecondsPerKm, is_course }
 import ./src/refusal { Refusal }
 import ./src/results { Results }
 
@@ -89,6 +89,26 @@ export fn Book.withdraw(edit self, line: Int) fails Refusal {
 
   @check_stands(line)
   @lines[line].state = :withdrawn
+}
+
+// Moves every time that stands at a checkpoint `seconds` later, or earlier if that's negative. At
+// an exchange, the group starts onto the next leg move too. Each line is corrected as by `correct`,
+// in order, and the result is how many there were.
+export fn Book.shift(edit self, at: Checkpoint, seconds: Seconds) -> Int fails Refusal {
+  @race.check_checkpoint(at)
+  if seconds == 0 { fail :zero_shift }
+
+  // All the new times are worked out before any is written, since one of them may be refused.
+  var corrections = List<(Int, Entry)>()
+  for number, line in @lines {
+    if line.state is :stands and line.entry.was_timed_at(at, @race) {
+      corrections.push((number, line.entry.shifted(seconds)))
+    }
+  }
+
+  if corrections.is_empty() { fail :nothing_to_shift }
+  for (number, entry) in corrections { _ = @correct(number, entry) }
+  corrections.size
 }
 
 // Changes the cutoff at the end of a leg, as when the officials extend or waive it.

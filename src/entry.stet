@@ -46,3 +46,28 @@ pub spec fn Entry.fits(self, race: Race) -> Bool {
       and start.teams.all(team => 0 <= team < race.team_count)
   }
 }
+
+// The watch at an exchange also times the group starts onto the next leg.
+pub fn Entry.was_timed_at(self, at: Checkpoint, race: Race) -> Bool {
+  require 0 <= at.leg < race.legs.size
+
+  match self {
+    :passing(passing) => passing.at == at
+    :group_start(start) => start.leg == at.leg + 1 and at == race.end_of(at.leg)
+  }
+}
+
+// Returns the same entry, that many seconds later.
+pub fn Entry.shifted(self, seconds: Seconds) -> Entry fails Refusal {
+  match self {
+    :passing(passing) => :passing(Passing { ..passing, clock: shift_clock(passing.clock, seconds) })
+    :group_start(start) =>
+      :group_start(GroupStart { ..start, clock: shift_clock(start.clock, seconds) })
+  }
+}
+
+fn shift_clock(clock: Seconds, seconds: Seconds) -> Seconds fails Refusal {
+  shifted = Int(clock) + seconds
+  if shifted < 0 { fail :negative_time }
+  Seconds.of(shifted) else fail :past_clock_limit
+}

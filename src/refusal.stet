@@ -12,6 +12,9 @@ pub table Refusal    | wording: Str {
   no_such_line       | "there's no such line"
   already_struck_out | "that line was already corrected or withdrawn"
   plan_too_fast      | "the plan would mean beating the fastest pace"
+  zero_shift         | "a shift can't be zero"
+  nothing_to_shift   | "there are no times at that checkpoint"
+  past_clock_limit   | "a time can't go past the clock's limit"
 }
 
 // Returns a sentence to show to the timekeeper. It needn't be freed.

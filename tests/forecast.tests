@@ -4,9 +4,7 @@ import ../ekiden { Book }
 import ../src/forecast { Forecast }
 import ../src/pace { Target }
 import ../src/race { Checkpoint, Leg, Seconds }
-import ./helpers { group_start, passing }
-
-fn time(minutes: i32, seconds: i32 = 0) -> Seconds { minutes * 60 + seconds }
+import ./helpers { group_start, passing, time }
 
 fn arrivals(forecast: Forecast) -> List<Seconds?> { forecast.rows.map(row => row.arrival) }
 

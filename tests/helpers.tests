@@ -8,6 +8,8 @@ pub fn new_book(team_count: i32 = 3, fastest_pace: SecondsPerKm = 120) -> Book {
   Book.new(team_count, List.filled(3, Leg { meters: 5000 }), fastest_pace)
 }
 
+pub fn time(minutes: i32, seconds: i32 = 0) -> Seconds { minutes * 60 + seconds }
+
 pub fn end_of(leg: Int) -> Checkpoint { Checkpoint { leg, meters: 5000 } }
 
 pub fn passing(team: Int, leg: Int, meters: Meters, clock: Seconds) -> Entry {
