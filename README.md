@@ -34,6 +34,7 @@ This console counts teams, legs and lines from 1, and reads times as M:SS or H:M
 | Plan a runner's time | `plan TEAM LEG TIME`, with `all` as the team for the leg's default, and `none` as the time to clear it |
 | Enter | `time TEAM LEG METERS TIME`, or `group LEG TIME TEAM...` with the leg that's starting |
 | Put right | `correct LINE time ...`, `correct LINE group ...` or `withdraw LINE` |
+| Move all of a checkpoint's times | `shift LEG METERS +TIME` for later, or `shift LEG METERS -TIME` for earlier |
 | Look | `show flags`, `show legs TEAM`, `show road LEG METERS`, `show standings LEG METERS`, `show pace TEAM LEG` or `show forecast LEG` |
 
 ## Look ahead
@@ -75,6 +76,34 @@ and then by their own pace. An incomplete estimate has left out teams with no ex
 it may be too late. A forecast is never a result, and NOTES.md has its exact rules. From C, call
 `ekiden_Book_set_plan` and `ekiden_Results_forecast`.
 
+## Put a watch right
+
+If a watch was off, one shift moves all the times that it took. This one was started 20 seconds late:
+
+    race 3 10000 10000
+    time 1 1 5000 14:40
+    time 2 1 5000 15:40
+    time 3 1 5000 17:40
+    shift 1 5000 +0:20
+    show road 1 5000
+
+After the three line numbers, that prints:
+
+    moved 3
+    Road order at 5000 m of leg 1
+    place  team     time  gained
+        1     1  0:15:00       -
+        2     2  0:16:00       -
+        3     3  0:18:00       -
+
+Flagged times move too. So do the group starts onto the next leg, if the checkpoint is an exchange,
+and each counts as one entry. Plans and fixed cutoffs stay, and times that you enter afterwards are
+taken as typed. To undo a shift, shift back by the same amount before you enter more times there.
+
+**A shift gives the times that it moves new line numbers,** as a correction does. They follow the
+book's last line, in their old order, so here lines 1 to 3 become 4 to 6. From C, call
+`ekiden_Book_shift`, and `ekiden_Book_history` says which line replaced which.
+
 ## Call it from C
 
 out/ekiden.h documents each call. Teams, legs and lines count from 0. Times are whole seconds on one
@@ -115,9 +144,9 @@ int main(void) {
 }
 ```
 
-The book is only in memory, so save your entries, cutoffs and plans, and replay them after a restart.
-Results are a snapshot, so ask for new ones after a change. Don't use a book from another thread
-while it's being changed.
+The book is only in memory, so save your entries, shifts, cutoffs and plans, and replay them in order
+after a restart. Results are a snapshot, so ask for new ones after a change. Don't use a book from
+another thread while it's being changed.
 
 An entry that can't belong to the race, such as one for an unknown team, is **refused**. One that
 contradicts other entries or the fastest possible pace is kept and **flagged**, and its times are

@@ -12,15 +12,17 @@ compile test_api
 dist/test_api
 
 compile timebook
-for name in race forecast; do
+for name in race forecast shift; do
   dist/timebook < "hosts/c/$name.txt" > "dist/$name.out"
   diff "hosts/c/$name.expected" "dist/$name.out"
 done
 
-status=0
-dist/timebook < hosts/c/mistakes.txt > dist/mistakes.out || status=$?
-diff hosts/c/mistakes.expected dist/mistakes.out
-test "$status" = 1
+for name in mistakes bad_shifts; do
+  status=0
+  dist/timebook < "hosts/c/$name.txt" > "dist/$name.out" || status=$?
+  diff "hosts/c/$name.expected" "dist/$name.out"
+  test "$status" = 1
+done
 
 # The console mustn't report success if it lost a command or an answer.
 expect_status() {

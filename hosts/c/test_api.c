@@ -202,6 +202,36 @@ static void test_huge_race(void) {
   ekiden_drop_Book(&book);
 }
 
+// Every line of the book moves. All the teams but the first are sent off together.
+static void test_huge_shift(void) {
+  enum { TEAMS = 400000 };
+  ekiden_Leg legs[] = {{.meters = 5000}, {.meters = 5000}};
+  ekiden_Book book = open_book(TEAMS, legs, 2);
+  static int64_t teams[TEAMS];
+  for (int team = 0; team < TEAMS; team++) {
+    teams[team] = team;
+    enter(&book, passing(team, 0, 5000, 1000 + team));
+  }
+  enter(&book, group_start(1, 1000, teams + 1, TEAMS - 1));
+
+  ekiden_Checkpoint exchange = {.leg = 0, .meters = 5000};
+  int32_t most = INT32_MAX - (1000 + TEAMS - 1);
+  assert(ekiden_Book_shift(&book, &exchange, most + 1).failed == ekiden_Refusal_past_clock_limit);
+  assert(ekiden_Book_shift(&book, &exchange, INT32_MIN).failed == ekiden_Refusal_negative_time);
+  assert(ekiden_Book_shift(&book, &exchange, most).ok == TEAMS + 1);
+  assert(ekiden_Book_shift(&book, &exchange, 20 - most).ok == TEAMS + 1);
+
+  ekiden_Results results;
+  ekiden_Book_results(&book, &results);
+  for (int team = 0; team < TEAMS; team++) {
+    ekiden_LegResultList rows = ekiden_Results_legs(&results, team).ok;
+    assert(HAS(rows.data[0].seconds, 1020 + team) && HAS(rows.data[1].start, 1020));
+    ekiden_drop_LegResultList(&rows);
+  }
+  ekiden_drop_Results(&results);
+  ekiden_drop_Book(&book);
+}
+
 int main(void) {
   test_group_start_and_correction();
   test_extreme_numbers();
@@ -209,5 +239,6 @@ int main(void) {
   test_huge_forecast(200000, 10);
   test_huge_forecast(10, 200000);
   test_huge_race();
+  test_huge_shift();
   puts("The C interface works.");
 }

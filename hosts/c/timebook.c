@@ -77,6 +77,17 @@ static bool read_time(int32_t *seconds) {
   return true;
 }
 
+// Reads +TIME or -TIME.
+static bool read_signed_time(int32_t *seconds) {
+  if (at_end() || (*rest != '+' && *rest != '-') || at_gap(rest + 1)) {
+    return complain("expected a time with a sign, such as +0:20 or -0:20");
+  }
+  bool is_earlier = *rest++ == '-';
+  if (!read_time(seconds)) return false;
+  if (is_earlier) *seconds = -*seconds;
+  return true;
+}
+
 static bool read_checkpoint(ekiden_Checkpoint *at) {
   return read_index(&at->leg) && read_number(&at->meters);
 }
@@ -172,6 +183,16 @@ static bool withdraw(void) {
   if (!read_index(&line) || !read_end()) return false;
   ekiden_NothingOrRefusal done = ekiden_Book_withdraw(&book, line);
   return done.kind == ekiden_NothingOrRefusal_ok || refused(done.failed);
+}
+
+static bool shift(void) {
+  ekiden_Checkpoint at;
+  int32_t seconds;
+  if (!read_checkpoint(&at) || !read_signed_time(&seconds) || !read_end()) return false;
+  ekiden_IntOrRefusal moved = ekiden_Book_shift(&book, &at, seconds);
+  if (moved.kind != ekiden_IntOrRefusal_ok) return refused(moved.failed);
+  printf("moved %" PRId64 "\n", moved.ok);
+  return true;
 }
 
 // ---- Display ----
@@ -344,6 +365,7 @@ static bool run_command(void) {
   if (skip_word("plan")) return set_plan();
   if (skip_word("correct")) return read_index(&line) && write_entry(&line);
   if (skip_word("withdraw")) return withdraw();
+  if (skip_word("shift")) return shift();
   if (skip_word("show")) return show();
   return write_entry(NULL);
 }
