@@ -3,10 +3,10 @@
 import random
 import ../ekiden { Book }
 import ../src/entry { Entry, Line }
-import ../src/race { Checkpoint, Cutoff, Leg, Race }
+import ../src/race { Checkpoint, Cutoff, Leg, Race, Seconds }
 import ../src/ranking { Ranking, Row }
 import ./helpers { group_start, passing }
-import ./model { Model, PlanChange }
+import ./model { Model, PlanChange, retyped }
 
 // A leg takes the least possible time plus a few of these, so that ties and near misses are common.
 const step = 50
@@ -122,6 +122,15 @@ fn planned_books(seed: u64) -> List<(Book, List<PlanChange>)> {
   })
 }
 
+// Most of these are at a spot where times are taken, and some would take a time off the clock.
+fn random_shift(edit rng: random.Rng, race: Race) -> (Checkpoint, Seconds) {
+  leg = rng.below(race.legs.size)
+  length = race.legs[leg].meters
+  meters = pick(edit rng, spots(race.legs[leg]) + [length, length, length, 0, length + 1])
+  seconds = pick(edit rng, [0, 1, -1, step, -step, 400, -400, i32.max_value() - 600])
+  (Checkpoint { leg, meters: i32(meters) }, i32(seconds))
+}
+
 fn model_of(book: Book) -> Model {
   Model.new(book.race.team_count, book.race.legs, book.race.fastest_pace, book.history())
 }
@@ -213,6 +222,68 @@ test "no forecast moves with a disputed time" (seed: u64) {
       after = changed.results()
       if after.timings.disputed != before.timings.disputed { continue }
       for leg in 0..book.race.legs.size { expect after.forecast(leg) == before.forecast(leg) }
+    }
+  }
+}
+
+test "after each shift, the results are the model's for the times retyped" (seed: u64) {
+  var rng = random.new(seed)
+  for (planned, changes) in planned_books(seed) {
+    var book = copy planned, lines = planned.history()
+    race = planned.race
+    for _ in 0..3 {
+      (at, seconds) = random_shift(edit rng, race)
+      before = copy book
+      (right, moved) = retyped(race.legs, lines, at.leg, at.meters, seconds) else {
+        expect book.shift(at, seconds) fails _
+        expect book == before
+        continue
+      }
+
+      expect book.shift(at, seconds) == moved
+      lines = right
+      model = Model.new(race.team_count, race.legs, race.fastest_pace, lines)
+      results = book.results()
+      expect results.flags().map(flag => (flag.problem, flag.team, flag.leg))
+        == model.flags().map(flag => (flag.problem, flag.team, flag.leg))
+      for leg in 0..race.legs.size {
+        expect results.forecast(leg) == model.forecast(changes, leg)
+        for team in model.teams() {
+          expect results.legs(team)[leg].total == model.total(team, leg, race.legs[leg].meters)
+          expect results.pace(team, leg) == model.pace(team, leg)
+        }
+
+        for meters in spots(race.legs[leg]) {
+          for row in results.road_order(Checkpoint { leg, meters: i32(meters) }).rows {
+            expect row.seconds == model.clock(row.team, leg, meters)
+          }
+        }
+      }
+    }
+  }
+}
+
+test "shifting straight back restores every result and forecast" (seed: u64) {
+  var rng = random.new(seed)
+  for (planned, _) in planned_books(seed) {
+    var book = copy planned
+    (at, seconds) = random_shift(edit rng, book.race)
+    moved = book.shift(at, seconds) catch _ { continue }
+    expect book.shift(at, -seconds) == moved
+
+    (before, after) = (planned.results(), book.results())
+    for leg in 0..book.race.legs.size {
+      expect after.forecast(leg) == before.forecast(leg)
+      for team in 0..book.race.team_count {
+        expect after.legs(team) == before.legs(team)
+        expect after.pace(team, leg) == before.pace(team, leg)
+      }
+
+      for meters in spots(book.race.legs[leg]) {
+        spot = Checkpoint { leg, meters: i32(meters) }
+        expect after.road_order(spot) == before.road_order(spot)
+        expect after.standings(spot) == before.standings(spot)
+      }
     }
   }
 }

@@ -334,3 +334,32 @@ pub fn Model.forecast(self, changes: [PlanChange], leg: Int) -> Forecast {
     }),
   }
 }
+
+// Returns the lines as if the watch at a spot had been right at first, and how many that changes.
+// Returns none if the shift should be refused.
+pub fn retyped(
+  legs: [Leg],
+  lines: [Line],
+  leg: Int,
+  meters: Int,
+  seconds: Int,
+) -> (List<Line>, Int)? {
+  if meters < 1 or meters > (try legs.get(leg)).meters or seconds == 0 { return none }
+  var right = copy lines, moved = 0
+  for edit line in right {
+    if line.state is not :stands { continue }
+    if edit line.entry is :passing(it) and it.at.leg == leg and it.at.meters == meters {
+      it.clock = try Seconds.of(it.clock + seconds)
+      if it.clock < 0 { return none }
+      moved += 1
+    } else if edit line.entry is :group_start(it)
+        and it.leg - 1 == leg
+        and meters == legs[leg].meters {
+      it.clock = try Seconds.of(it.clock + seconds)
+      if it.clock < 0 { return none }
+      moved += 1
+    }
+  }
+
+  if moved == 0 { none } else { (right, moved) }
+}
