@@ -78,7 +78,7 @@ it may be too late. A forecast is never a result, and NOTES.md has its exact rul
 
 ## Put a watch right
 
-If a watch was off, one shift moves all the times that it took. This one was started 20 seconds late:
+If a watch was off, one shift moves all of its times. This one was started 20 seconds late:
 
     race 3 10000 10000
     time 1 1 5000 14:40
@@ -167,8 +167,8 @@ A cutoff behind the leader goes by the first undisputed arrival in the book, whi
 ## What's proved
 
 These hold for every race and every book, for calls that return. The claims are on the exported
-functions and in proved.stet. src/possible.stet defines what's impossible or late, and
-src/expected.stet what a forecast promises.
+functions and in proved.stet. src/possible.stet defines what's impossible or late,
+src/expected.stet what a forecast promises, and src/shift.stet what a shift does.
 
 - **The book.** A valid race, entry, correction, cutoff or plan is accepted and kept as given. A
   refused call changes nothing. A correction or a withdrawal strikes out just one line, and erases
@@ -177,6 +177,13 @@ src/expected.stet what a forecast promises.
   right entry had been made at first, and after a withdrawal, as if the line had never been written.
   The order of the entries doesn't matter, and nor do repeats. Only the line numbers in flags can
   differ.
+- **A shift** moves every time that stands at its checkpoint by the amount given, with the group
+  starts from there if it's an exchange, and no other time, plan or fixed cutoff. It erases nothing,
+  and its count is the number of lines that it replaced. It's refused, and changes nothing, just
+  when the checkpoint is off the course or has nothing to move, the amount is zero, or a time would
+  go below zero or past the clock's limit.
+- **Shifting straight back** is always accepted, and restores the legs, rankings, paces, forecasts
+  and flags. Only the line numbers in flags can differ.
 - **Entries are used.** Every time and group start on a line that stands is shown as entered, unless
   its runner is disputed. No other start, finish or road-order time is shown, apart from the gun at
   0. A runner is disputed only if a flag names one of their lines, or the wave that they left in.
@@ -230,8 +237,8 @@ src/expected.stet what a forecast promises.
 - The exact expected arrival of a runner who isn't in, which plan it uses, and that it's given
   whenever it can be. The same goes for an expected start, and for giving a pace that only the
   forecast has. So it's only tested that an average pace uses no disputed time.
-- The reason that's given for a refusal, the order of teams that tie, the `seconds_per_km` of a pace
-  that's out of reach, and the C callers.
+- The reason that's given for a refusal, the order of teams that tie, the order of a shift's new
+  lines, the `seconds_per_km` of a pace that's out of reach, and the C callers.
 
 The tests include races of many shapes against a plain model (tests/model.tests), made-up races
 whose true times are known, and books of random nonsense. A race of 2,000 teams and 400,000 entries

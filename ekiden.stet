@@ -10,6 +10,10 @@ import ./src/possible { has_no_late_handover, is_possible }
 import ./src/race { Checkpoint, Cutoff, Leg, Race, Seconds, SecondsPerKm, is_course }
 import ./src/refusal { Refusal }
 import ./src/results { Results }
+import ./src/shift {
+  can_shift, corrections_for, corrections_make_the_shift, has_corrections, is_shifted, is_to_move,
+  keeps_history,
+}
 
 // A `fastest_pace` that suits any road race: 2:00 per km is inside the world record for 1,000 m.
 export const usual_fastest_pace: SecondsPerKm = 120
@@ -95,19 +99,27 @@ export fn Book.withdraw(edit self, line: Int) fails Refusal {
 // an exchange, the group starts onto the next leg move too. Each line is corrected as by `correct`,
 // in order, and the result is how many there were.
 export fn Book.shift(edit self, at: Checkpoint, seconds: Seconds) -> Int fails Refusal {
-  @race.check_checkpoint(at)
-  if seconds == 0 { fail :zero_shift }
-
-  // All the new times are worked out before any is written, since one of them may be refused.
-  var corrections = List<(Int, Entry)>()
-  for number, line in @lines {
-    if line.state is :stands and line.entry.was_timed_at(at, @race) {
-      corrections.push((number, line.entry.shifted(seconds)))
-    }
+  claim succeeds == can_shift(old @lines, @race, at, seconds)
+  claim @race == old @race and identical(@plans, old @plans)
+  claim if fails { self == old self }
+  claim if succeeds { is_shifted(@lines, old @lines, @race, at, seconds) }
+  claim if succeeds { keeps_history(@lines, old @lines, @race, at, seconds) }
+  claim if succeeds {
+    result == (old @lines).count(line => is_to_move(line, @race, at))
+      and @lines.size == old @lines.size + result
   }
 
-  if corrections.is_empty() { fail :nothing_to_shift }
-  for (number, entry) in corrections { _ = @correct(number, entry) }
+  // All the new times are worked out before any is written, since one of them may be refused.
+  corrections = corrections_for(@lines, @race, at, seconds)
+  spec before = @lines
+  for done, correction in corrections {
+    invariant @race == old @race and identical(@plans, old @plans)
+    invariant has_corrections(@lines, before, corrections[..done])
+
+    _ = @correct(correction.line, correction.entry)
+  }
+
+  proof corrections_make_the_shift(@lines, before, corrections, @race, at, seconds)
   corrections.size
 }
 

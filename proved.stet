@@ -4,8 +4,9 @@ import ./ekiden { Book }
 import ./src/flags { Flag }
 import ./src/marks { Mark, same_marks, say_the_same, standing_marks }
 import ./src/possible { is_possible, is_reachable, is_too_soon, ran_through }
-import ./src/race { Checkpoint, Race, start_of }
+import ./src/race { Checkpoint, Race, Seconds, start_of }
 import ./src/results { Results }
+import ./src/shift { can_shift_back, shifts_cancel }
 import ./src/timings { Timings, is_total_of }
 
 // The standings at the end of a leg use exactly the total that the team's own legs show.
@@ -81,6 +82,28 @@ pub proof fn history_is_ignored(book: Book, other: Book) {
 
   // The reconciling sees only the marks, and all else is read from what it gives.
   prove identical(book.results().timings, other.results().timings)
+}
+
+// Shifting straight back is always accepted, and the book then says what it did at first. So by
+// `history_is_ignored`, every leg time, total, place, pace and forecast is restored.
+pub fn shifting_back_restores_the_book(
+  book: Book,
+  at: Checkpoint,
+  seconds: Seconds,
+) -> ProofOnly<Bool> {
+  claim result
+
+  var shifted = copy book
+  _ = shifted.shift(at, seconds) catch _ { return proof_only(true) }
+  spec between = shifted.lines
+  proof can_shift_back(between, book.lines, book.race, at, seconds)
+  _ = shifted.shift(at, -seconds) catch _ { return proof_only(false) }
+  proof shifts_cancel(shifted.lines, between, book.lines, book.race, at, seconds)
+  proof_only(
+    shifted.race == book.race
+      and identical(shifted.plans, book.plans)
+      and say_the_same(shifted.lines, book.lines)
+  )
 }
 
 // Every runner on a flagged line is shown as disputed.
