@@ -111,15 +111,14 @@ export fn Book.shift(edit self, at: Checkpoint, seconds: Seconds) -> Int fails R
 
   // All the new times are worked out before any is written, since one of them may be refused.
   corrections = corrections_for(@lines, @race, at, seconds)
-  spec before = @lines
   for done, correction in corrections {
-    invariant @race == old @race and identical(@plans, old @plans)
-    invariant has_corrections(@lines, before, corrections[..done])
+    // Only the lines that are done have changed, so the next still stands and can't be refused.
+    invariant has_corrections(@lines, old @lines, corrections[..done])
 
     _ = @correct(correction.line, correction.entry)
   }
 
-  proof corrections_make_the_shift(@lines, before, corrections, @race, at, seconds)
+  proof corrections_make_the_shift(@lines, old @lines, corrections, @race, at, seconds)
   corrections.size
 }
 

@@ -6,7 +6,7 @@ import ./src/marks { Mark, same_marks, say_the_same, standing_marks }
 import ./src/possible { is_possible, is_reachable, is_too_soon, ran_through }
 import ./src/race { Checkpoint, Race, Seconds, start_of }
 import ./src/results { Results }
-import ./src/shift { can_shift_back, shifts_cancel }
+import ./src/shift { can_shift_back }
 import ./src/timings { Timings, is_total_of }
 
 // The standings at the end of a leg use exactly the total that the team's own legs show.
@@ -95,10 +95,8 @@ pub fn shifting_back_restores_the_book(
 
   var shifted = copy book
   _ = shifted.shift(at, seconds) catch _ { return proof_only(true) }
-  spec between = shifted.lines
-  proof can_shift_back(between, book.lines, book.race, at, seconds)
+  proof can_shift_back(shifted.lines, book.lines, book.race, at, seconds)
   _ = shifted.shift(at, -seconds) catch _ { return proof_only(false) }
-  proof shifts_cancel(shifted.lines, between, book.lines, book.race, at, seconds)
   proof_only(
     shifted.race == book.race
       and identical(shifted.plans, book.plans)

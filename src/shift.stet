@@ -2,7 +2,7 @@
 // and not by `was_timed_at`, so that they can't share its mistakes.
 
 import ./entry { Entry, Line }
-import ./marks { Mark, say_the_same }
+import ./marks { Mark }
 import ./race { Checkpoint, Race, Seconds, start_of }
 import ./refusal { Refusal }
 
@@ -28,7 +28,6 @@ pub fn corrections_for(
   var corrections = List<Correction>()
   for number, line in lines {
     invariant are_for_shift(corrections, lines[..number], race, at, seconds)
-    invariant corrections.size == lines[..number].count(each => is_to_move(each, race, at))
 
     proof one_watch_to_a_line(line, race, at)
     if line.state is :stands and line.entry.was_timed_at(at, race) {
@@ -216,18 +215,4 @@ pub proof fn can_shift_back(
   } by {
     prove Mark { ..mark, clock: Seconds(mark.clock + seconds) }.is_from(after)
   }
-}
-
-pub proof fn shifts_cancel(
-  back: [Line],
-  after: [Line],
-  before: [Line],
-  race: Race,
-  at: Checkpoint,
-  seconds: Int,
-) {
-  require can_shift(before, race, at, seconds) and is_shifted(after, before, race, at, seconds)
-  require is_shifted(back, after, race, at, -seconds)
-  require every line in before { line.entry.fits(race) }
-  claim say_the_same(back, before)
 }
