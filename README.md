@@ -170,6 +170,11 @@ These hold for every race and every book, for calls that return. The claims are 
 functions and in proved.stet. src/possible.stet defines what's impossible or late,
 src/expected.stet what a forecast promises, and src/shift.stet what a shift does.
 
+A runner is **disputed** while a flag names one of their lines, or the group start that they left
+in. Wherever these rules use a cutoff behind the leader, it goes by the first undisputed arrival in
+the book. So if the true leader's time is missing or disputed, that cutoff can be too late, and a
+late team can be ranked with no flag.
+
 - **The book.** A valid race, entry, correction, cutoff or plan is accepted and kept as given. A
   refused call changes nothing. A correction or a withdrawal strikes out just one line, and erases
   nothing.
@@ -184,44 +189,47 @@ src/expected.stet what a forecast promises, and src/shift.stet what a shift does
   go below zero or past the clock's limit.
 - **Shifting straight back** is always accepted, and restores the legs, rankings, paces, forecasts
   and flags. Only the line numbers in flags can differ.
-- **Entries are used.** Every time and group start on a line that stands is shown as entered, unless
-  its runner is disputed. No other start, finish or road-order time is shown, apart from the gun at
-  0. A runner is disputed only if a flag names one of their lines, or the wave that they left in.
+- **Entries are used.** Every time and group start that isn't struck out is shown as entered, unless
+  its runner is disputed. No other start, finish or road-order time is shown, apart from the gun.
 - **Legs and totals.** A leg time is the runner's finish minus their start, which is the gun, their
   group start or the teammate's finish. A total is exactly the sum of the leg times so far, and is
   unknown just when one of them is. It's never less than the race clock at that finish, so a group
   start that was entered never saves a team time.
 - **Rankings.** The standings use those totals, plus the current runner's time if it's partway
   through a leg. In the standings and the road order, each team appears once, in order of place, and
-  its place is one more than the number of teams known to be faster. Its gain is how many fewer are
-  ahead than at the start of the leg, among the teams known at both ends. A team whose time is
-  unknown has no place and no gain.
+  its place is one more than the number of teams known to be faster. From the second leg on, its
+  gain is how many fewer teams are ahead than at the start of the leg, counting those whose times
+  are known at both spots. A team whose time is unknown has no place and no gain.
 - **Flags have a cause.** What a flag says is true of the lines that it names, at the race's own
   fastest pace and cutoffs. A leader whose time is disputed makes nobody late.
-- **A flagged line gives no result.** Every runner on it is disputed. A disputed runner has no
-  finish, leg time, road-order place or pace to run, and their team has no total and no place in the
-  standings from that leg on.
+- **A flagged line gives no result.** Every runner on it is disputed, and nobody is disputed without
+  a flag. A disputed runner has no finish, leg time, road-order place or pace to run, and their team
+  has no total and no place in the standings from that leg on.
 - **Nothing impossible is shown.** Among the undisputed times, no spot has two, nobody beats the
   fastest pace by more than the clock's rounding, and nobody is sent off after the teammate arrived.
   Nobody is anywhere before the fastest possible team could be, even after a group start.
-- **No late handover is used,** at any exchange. Unless the team is in a group start there, its
-  undisputed arrival is no later than one that's sound, or else no later than the cutoff and every
-  group start there that isn't impossibly early. A sound one has no flag, and names a team that
-  didn't arrive in that very second. A cutoff behind the leader goes by the first undisputed
-  arrival.
+- **A handover counts only if the book shows that the exchange was still open.** The exchange closes
+  at the cutoff or the first group start, whichever is earlier, ignoring starts that are impossibly
+  early. But a later group start can keep it open until then, if it has no flag and names a team
+  that didn't arrive in that very second. So a team that was left off the first of two group starts
+  can go unnoticed, with a total that's too short.
 - **The pace** that `Results.pace` gives runs from the runner's furthest time to the leg's cutoff,
   and is the slowest whole-second one that arrives with a second to spare. It's out of reach only if
   the race's fastest pace wouldn't do, and unknown only if a time that it needs is missing or
   disputed, or the runner may already be in.
 - **Plans change no result:** no leg time, total, place, flag or pace from `Results.pace`.
 - **A forecast** has a row for each team, in order. A known finish is its arrival, and a margin is
-  the cutoff minus the arrival. A fixed cutoff is firm. A gap is firm behind the first known
-  arrival, or else estimated from the earliest expected one. It's unknown just when there's neither,
-  or a team that may have led is in at an unknown time.
-- **A forecast is possible.** No runner is expected in, or given a pace to run, faster than the
-  fastest pace from their furthest undisputed point, or with none, from their expected start. Nor do
-  they beat it from their known start by more than the clock's rounding. A disputed runner has no
-  arrival, margin or pace to run, and nor does the next runner without a known point.
+  the cutoff minus the arrival.
+- **A forecast's cutoff** is firm if it's fixed. One behind the leader is firm once an arrival is
+  known, and until then is estimated from the earliest expected arrival. It's unknown just when
+  there's neither, or a team is in at an unknown time and wasn't sent off. A team in a group start
+  counts as sent off unless both that start and its arrival are disputed. So if its arrival is
+  missing, even a flagged group start can make the cutoff firm, and too late (see REVIEWS.md).
+- **No forecast has a runner beat the fastest pace,** in its arrival or its pace to run. That's
+  measured from the runner's furthest known point, or with none, from their expected start. It also
+  holds from a known start, to within the clock's rounding.
+- **A disputed runner has no forecast** of an arrival, a margin or a pace to run. Nor does the next
+  runner, until they have a known point.
 - **A forecast's pace,** where it gives one, is the slowest whole-second one that beats the expected
   cutoff with a second to spare. Whenever `Results.pace` gives a pace to run, the forecast has the
   same one, and the same cutoff, marked firm.
