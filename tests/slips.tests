@@ -1,0 +1,88 @@
+// Slips and missed times at one exchange, in a race of three teams and two legs of 10 km.
+
+import ../ekiden { Book }
+import ../src/entry { Entry }
+import ../src/flags { Flag }
+import ../src/race { Checkpoint, Cutoff, Leg, Seconds }
+import ./helpers { group_start, passing, time }
+
+fn book_with(entries: [Entry], cutoff: Cutoff = :behind_leader(300)) -> Book {
+  var book = Book.new(3, [Leg { meters: 10_000, cutoff }, Leg { meters: 10_000 }], 120)
+  for entry in entries { _ = book.enter(entry) }
+  book
+}
+
+fn arrives(team: Int, clock: Seconds) -> Entry { passing(team, 0, 10_000, clock) }
+
+fn sent_off(teams: [Int], clock: Seconds) -> Entry { group_start(1, clock, teams) }
+
+fn finishes(team: Int, clock: Seconds) -> Entry { passing(team, 1, 10_000, clock) }
+
+test "a second arrival doesn't clear the flag on a group start" {
+  var book = book_with([
+    arrives(0, time(30)),
+    arrives(1, time(33)),
+    sent_off([0], time(35)),
+    arrives(0, time(36)),
+    finishes(0, time(60)),
+  ])
+
+  results = book.results()
+  expect results.flags() == [
+    Flag { problem: :two_times, team: 0, leg: 0, line: 3, other_line: 0 },
+    Flag { problem: :already_arrived, team: 0, leg: 1, line: 2, other_line: 0 },
+  ]
+  expect results.legs(0).all(leg => leg.seconds is none and leg.is_disputed)
+  expect results.forecast(0).cutoff == :unknown
+
+  _ = book.correct(2, sent_off([2], time(35)))
+  _ = book.correct(3, arrives(2, time(36)))
+  expect book.results().flags() == []
+  expect book.results().legs(0).map(leg => leg.seconds) == [1800, 1800]
+  expect book.results().forecast(0).cutoff == :firm(time(35))
+}
+
+test "a second arrival doesn't let a group start excuse another team's late handover" {
+  var book = book_with(
+    [
+      arrives(0, time(30)),
+      arrives(1, time(37)),
+      arrives(2, time(36)),
+      finishes(1, time(65)),
+      sent_off([2], time(53)),
+      arrives(2, time(66)),
+    ],
+    :at(time(35)),
+  )
+
+  results = book.results()
+  expect results.flags() == [
+    Flag { problem: :two_times, team: 2, leg: 0, line: 5, other_line: 2 },
+    Flag { problem: :already_arrived, team: 2, leg: 1, line: 4, other_line: 2 },
+    Flag { problem: :no_group_start, team: 1, leg: 0, line: 1, other_line: none },
+  ]
+  expect results.legs(1)[1].total is none
+  expect results.standings(Checkpoint { leg: 1, meters: 10_000 }).rows.all(row => row.place is none)
+
+  book.withdraw(5)
+  _ = book.correct(4, sent_off([1, 2], time(35)))
+  expect book.results().flags() == []
+  expect book.results().legs(1)[1].total == Int(time(67))
+}
+
+test "a group start's flag names the latest arrival that's before it" {
+  arrivals = [time(31), time(30), time(35), time(36)].map(clock => arrives(0, clock))
+  flags = book_with(arrivals + [sent_off([0], time(35))]).results().flags()
+  expect flags.filter(flag => flag.problem is not :two_times)
+    == [Flag { problem: :already_arrived, team: 0, leg: 1, line: 4, other_line: 0 }]
+}
+
+test "each of a runner's group starts is checked against the arrival" {
+  starts = [time(29), time(35), time(36)].map(clock => sent_off([0], clock))
+  results = book_with(starts + [arrives(0, time(30))]).results()
+  expect results.flags().filter(flag => flag.problem is not :two_times) == [
+    Flag { problem: :already_arrived, team: 0, leg: 1, line: 1, other_line: 3 },
+    Flag { problem: :already_arrived, team: 0, leg: 1, line: 2, other_line: 3 },
+  ]
+  expect results.legs(0)[0].seconds is none
+}
