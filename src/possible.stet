@@ -94,14 +94,35 @@ pub spec fn is_sent_off_too_late(race: Race, arrival: Mark, start: Mark) -> Bool
     and arrival.clock < start.clock
 }
 
-// The undisputed marks can all be true at once.
+// Each group start that's after one of its team's arrivals clashes with the latest of those,
+// whatever other marks there are.
+pub spec fn has_every_late_start(clashes: [Clash], race: Race, marks: [Mark]) -> Bool {
+  every start in marks {
+    every arrival in marks {
+      if is_sent_off_too_late(race, arrival, start) {
+        any clash in clashes { names_late_start(clash, arrival, start) }
+      }
+    }
+  }
+}
+
+// The clash is between this group start and this arrival, or a later one that's still before it.
+pub spec fn names_late_start(clash: Clash, arrival: Mark, start: Mark) -> Bool {
+  clash.problem is :already_arrived
+    and clash.mark == start
+    and clash.other is some(named)
+    and named.team == arrival.team
+    and named.at == arrival.at
+    and arrival.clock <= named.clock < start.clock
+}
+
+// The undisputed marks can all be true at once, and no arrival contradicts a group start among
+// them, not even one that's disputed.
 pub spec fn is_possible(timings: Timings, marks: [Mark]) -> Bool {
   every mark in marks {
     if not timings.disputed.has(mark.runner()) {
-      is_reachable(mark, timings.race, marks, timings.disputed) and every arrival in marks {
-        timings.disputed.has(arrival.runner())
-          or not is_sent_off_too_late(timings.race, arrival, mark)
-      }
+      is_reachable(mark, timings.race, marks, timings.disputed)
+        and every arrival in marks { not is_sent_off_too_late(timings.race, arrival, mark) }
     }
   }
 }

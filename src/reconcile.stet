@@ -4,7 +4,8 @@ import ./exchange { set_aside_late }
 import ./flags { Clash, clashes_along_course, clashes_further_back, early_starts }
 import ./marks { Mark, Runner, is_in_order }
 import ./possible {
-  has_no_late_handover, is_impossible, is_late, is_possible, is_sent_off_too_late,
+  has_every_late_start, has_no_late_handover, is_impossible, is_late, is_possible,
+  is_sent_off_too_late,
 }
 import ./race { Race }
 import ./timings { Timings, is_start_in }
@@ -17,6 +18,7 @@ pub fn reconcile(race: Race, marks: [Mark]) -> Reconciled {
   claim result.timings.race == race and result.timings.holds(marks)
   claim result.timings.uses_all() and is_possible(result.timings, marks)
   claim has_no_late_handover(result.timings)
+  claim has_every_late_start(result.clashes, race, marks)
   claim every clash in result.clashes { clash.is_among(marks) }
 
   // Nothing is flagged without cause.
