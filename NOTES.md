@@ -25,6 +25,8 @@
 10. A shift moves all of its checkpoint's times by the same amount, and no other time.
 11. Shifting straight back by the same amount restores every leg time, total, place, pace and
     forecast.
+12. A group start that's later than any standing arrival of one of its teams at that exchange is
+    flagged, whatever else is in the book.
 
 ## Other rules
 - A team with a missed exchange time has no rank at the finish, but has its place on the road.
@@ -39,6 +41,8 @@
 - A group start that's before the fastest possible team could reach the exchange is flagged, and has
   no bearing on whether other teams were late. Any later time is accepted, even one before the
   team's previous runner set off.
+- A group start gets a flag for each of its teams that had already arrived. The flag names that
+  team's latest arrival before the start, whether that arrival is flagged or not.
 - A runner may be in a group start in the very second that the teammate arrives, or not. The entry
   decides.
 - While a flag stands, every time of the runners that its lines are about is unknown. For a group

@@ -205,9 +205,11 @@ late team can be ranked with no flag.
 - **A flagged line gives no result.** Every runner on it is disputed, and nobody is disputed without
   a flag. A disputed runner has no finish, leg time, road-order place or pace to run, and their team
   has no total and no place in the standings from that leg on.
-- **Nothing impossible is shown.** Among the undisputed times, no spot has two, nobody beats the
-  fastest pace by more than the clock's rounding, and nobody is sent off after the teammate arrived.
-  Nobody is anywhere before the fastest possible team could be, even after a group start.
+- **Nothing impossible is shown.** Among the undisputed times, no spot has two, and nobody beats the
+  fastest pace by more than the clock's rounding. Nobody is anywhere before the fastest possible
+  team could be, even after a group start.
+- **A group start is flagged if one of its teams had already arrived** by any time that stands at
+  that exchange, flagged or not. The flag names the team's latest such arrival.
 - **A handover counts only if the book shows that the exchange was still open.** The exchange closes
   at the cutoff or the first group start, whichever is earlier, ignoring starts that are impossibly
   early. But a later group start can keep it open until then, if it has no flag and names a team

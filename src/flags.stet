@@ -3,7 +3,8 @@
 import ./entry { Line }
 import ./marks { Mark, Runner, first_lines, is_in_order }
 import ./possible {
-  disputes_two_times, is_impossible, is_reachable, is_sent_off_too_late, is_too_fast, is_too_soon,
+  disputes_two_times, has_every_late_start, is_impossible, is_reachable, is_sent_off_too_late,
+  is_too_fast, is_too_soon, names_late_start,
 }
 import ./race { Checkpoint, Race, Seconds, start_of }
 
@@ -102,7 +103,8 @@ pub fn early_starts(race: Race, marks: [Mark]) -> List<Clash> {
   clashes
 }
 
-// Compares each mark with the same team's previous one. `marks` is in `standing_marks` order.
+// Compares each mark with the same team's previous one, and each group start with all of the team's
+// arrivals at that exchange. `marks` is in `standing_marks` order.
 pub fn clashes_along_course(race: Race, marks: [Mark]) -> List<Clash> {
   proved require is_in_order(marks) and every mark in marks { mark.fits(race) }
   claim every clash in result { clash.is_among(marks) and is_impossible(clash, race, marks) }
@@ -112,12 +114,18 @@ pub fn clashes_along_course(race: Race, marks: [Mark]) -> List<Clash> {
     }
   }
 
-  claim every at in 1..marks.size {
-    if is_sent_off_too_late(race, marks[at - 1], marks[at]) { is_flagged(marks[at], result) }
-  }
+  claim has_every_late_start(result, race, marks)
 
   var clashes = List<Clash>()
   for index, mark in marks {
+    invariant every start in marks[..index] {
+      every arrival in marks {
+        if is_sent_off_too_late(race, arrival, start) {
+          any clash in clashes { names_late_start(clash, arrival, start) }
+        }
+      }
+    }
+
     previous: Mark? = if index > 0 and marks[index - 1].team == mark.team {
       marks[index - 1]
     } else {
@@ -128,9 +136,33 @@ pub fn clashes_along_course(race: Race, marks: [Mark]) -> List<Clash> {
     if step_problem(race, from, previous?.clock else 0, mark) is some(problem) {
       clashes.push(Clash { problem, mark, other: previous })
     }
+
+    if mark.is_group_start() and latest_arrival_before(race, marks, mark) is some(arrival) {
+      clashes.push(Clash { problem: :already_arrived, mark, other: arrival })
+    }
   }
 
   clashes
+}
+
+// Of the times that say the teammate was already in when this runner was sent off, returns the
+// latest.
+fn latest_arrival_before(race: Race, marks: [Mark], start: Mark) -> Mark? {
+  proved require is_in_order(marks) and start.fits(race) and start.is_group_start()
+  claim if result is some(arrival) {
+    marks.has(arrival) and is_sent_off_too_late(race, arrival, start)
+  }
+
+  claim every arrival in marks {
+    if is_sent_off_too_late(race, arrival, start) {
+      result is some(latest) and arrival.clock <= latest.clock
+    }
+  }
+
+  exchange = race.end_of(start.at.leg - 1)
+  limit = Mark { ..start, at: exchange }.sort_key()
+  found = try marks.get(marks.partition_point(mark => mark.sort_key() < limit) - 1)
+  if found.team == start.team and found.at == exchange { found } else { none }
 }
 
 // Of a team's undisputed times so far, the one that leaves it the least slack further on. Before
@@ -192,11 +224,7 @@ fn step_problem(race: Race, from: Checkpoint, clock: Seconds, next: Mark) -> Pro
   }
 
   // A runner who's sent off owes nothing to the times of the teammate who's still on the road.
-  if next.is_group_start() {
-    had_arrived =
-      from.leg == next.at.leg - 1 and from == race.end_of(from.leg) and clock < next.clock
-    return if had_arrived { :already_arrived } else { none }
-  }
+  if next.is_group_start() { return none }
 
   if next.clock < clock { return :out_of_order }
   if Int(next.clock) - clock < race.least_seconds(from, next.at) { :too_fast } else { none }

@@ -2,7 +2,7 @@
 // it.
 
 import ./entry { Line }
-import ./race { Checkpoint, Race, Seconds, start_of }
+import ./race { Checkpoint, Meters, Race, Seconds, start_of }
 
 // A team's runner was at a spot at a time. It doesn't say on which line, so that no result can
 // depend on when an entry was made, or on what was struck out before it.
@@ -14,6 +14,9 @@ pub data Runner { team: Int, leg: Int }
 pub fn Mark.runner(self) -> Runner { Runner { team: @team, leg: @at.leg } }
 
 pub fn Mark.is_group_start(self) -> Bool { @at.meters == 0 }
+
+// What `standing_marks` sorts by.
+pub fn Mark.sort_key(self) -> (Int, Int, Meters, Seconds) { (@team, @at.leg, @at.meters, @clock) }
 
 // There's such a team and such a spot, and nobody is sent off on the first leg.
 pub spec fn Mark.fits(self, race: Race) -> Bool {
@@ -52,7 +55,7 @@ pub fn standing_marks(lines: [Line]) -> List<Mark> {
 
   var marks = List<Mark>()
   for line in lines { add_marks(edit marks, line) }
-  marks.sort_by(mark => (mark.team, mark.at.leg, mark.at.meters, mark.clock))
+  marks.sort_by(mark => mark.sort_key())
   marks.dedup()
   marks
 }

@@ -56,21 +56,5 @@ pub fn reconcile(race: Race, marks: [Mark]) -> Reconciled {
   // This comes last so that a leader's impossible time doesn't make everyone else late.
   late = set_aside_late(edit timings)
 
-  // An arrival and the next group start are neighbors too, unless one of them has two times.
-  prove every later in 0..marks.size {
-    every earlier in 0..marks.size {
-      if is_sent_off_too_late(race, marks[earlier], marks[later]) {
-        timings.disputed.has(marks[later].runner()) or timings.disputed.has(marks[earlier].runner())
-      }
-    }
-  } by {
-    prove earlier < later
-    prove marks[earlier + 1].team == marks[later].team
-    prove marks[earlier + 1].at == marks[earlier].at or marks[earlier + 1].at == marks[later].at
-    prove earlier + 1 == later
-      or marks[earlier + 1].at == marks[earlier].at
-      or marks[later - 1].at == marks[later].at
-  }
-
   Reconciled { timings, clashes: plain + distant + late }
 }

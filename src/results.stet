@@ -53,7 +53,20 @@ pub fn Results.of(race: Race, lines: [Line], plans: Plans) -> Results {
       and if clash.other is some(other) { other.at.meters != 0 or timings.is_flagged_start(other) }
   }
 
-  Results { timings, flagged: flags_for(clashes, lines), plans }
+  flagged = flags_for(clashes, lines)
+  prove every clash in clashes {
+    any flag in flagged { flag.reports(clash) and flag.cites(clash, lines) }
+  }
+
+  prove every arrival: Mark, start: Mark {
+    if arrival.is_from(lines)
+        and start.is_from(lines)
+        and is_sent_off_too_late(race, arrival, start) {
+      any clash in clashes { names_late_start(clash, arrival, start) }
+    }
+  }
+
+  Results { timings, flagged, plans }
 }
 
 // Apart from the flags' line numbers, the results follow from the race and the marks alone.

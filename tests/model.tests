@@ -43,7 +43,9 @@ pub fn Model.new(team_count: Int, legs: [Leg], fastest_pace: Int, lines: [Line])
   model.findings += model.times
     .filter(time => model.is_early_start(time))
     .map(time => Finding { problem: :sent_off_too_soon, time, other: none })
-  model.findings += model.times.filter_map(time => model.against_previous(time))
+  model.findings += model.times
+    .flat_map(time => [model.against_previous(time), model.against_arrivals(time)])
+    .filter_map(finding => finding)
   model.findings += model.times.filter_map(time => model.against_undisputed(time))
   for leg in 0..legs.size {
     model.findings += model.times
@@ -82,11 +84,7 @@ fn Model.against(self, from: Time, time: Time) -> Finding? {
   problem: Problem = if (from.leg, from.meters) == (time.leg, time.meters) {
     :two_times
   } else if time.meters == 0 {
-    if not (from.leg + 1 == time.leg and @is_arrival(from) and from.clock < time.clock) {
-      return none
-    }
-
-    :already_arrived
+    return none
   } else if time.clock < from.clock {
     :out_of_order
   } else if (time.clock - from.clock + 1) * 1000 <= @best_millis(time) - @best_millis(from) {
@@ -100,6 +98,13 @@ fn Model.against(self, from: Time, time: Time) -> Finding? {
 
 fn Model.against_previous(self, time: Time) -> Finding? {
   @against(@earlier(time).last() else gun, time)
+}
+
+fn Model.against_arrivals(self, time: Time) -> Finding? {
+  if time.meters > 0 { return none }
+  before = @times_of(time.team, time.leg - 1)
+    .filter(other => @is_arrival(other) and other.clock < time.clock)
+  Finding { problem: :already_arrived, time, other: try before.max_by(other => other.clock) }
 }
 
 fn Model.against_undisputed(self, time: Time) -> Finding? {
