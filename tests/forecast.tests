@@ -218,10 +218,10 @@ test "a leader who's named in a group start by mistake doesn't make the runner-u
   expect book.results().forecast(0).cutoff == :unknown
 }
 
-test "a slip on a team's next leg leaves the cutoff firm where it was sent off" {
+test "a slip on a team's next leg makes the cutoff unknown where it was sent off" {
   var book = with_leader_in()
   _ = book.enter(group_start(1, time(35, 40), [2]))
   _ = book.enter(passing(2, 1, 5000, time(36)))
   expect book.results().legs(2)[1].is_disputed
-  expect book.results().forecast(0).cutoff == :firm(time(35, 40))
+  expect book.results().forecast(0).cutoff == :unknown
 }

@@ -86,3 +86,34 @@ test "each of a runner's group starts is checked against the arrival" {
   ]
   expect results.legs(0)[0].seconds is none
 }
+
+test "a flagged group start doesn't show that a team with no arrival time was trailing" {
+  results = book_with([
+    arrives(1, time(33)),
+    passing(0, 1, 2000, time(36)),
+    sent_off([0], each(time(35), time(3, 50))),
+  ]).results()
+  expect results.flags().any(flag => flag.line == 2 or flag.other_line == 2)
+
+  forecast = results.forecast(0)
+  expect forecast.cutoff == :unknown and not forecast.is_complete
+  expect forecast.rows[1].margin is none
+}
+
+test "a team counts as sent off only while the runner who was sent off isn't disputed" {
+  var book = book_with([arrives(0, time(30)), sent_off([2], time(35))])
+  slip = book.enter(passing(2, 1, 5000, time(36)))
+  expect book.results().flags().map(flag => flag.line) == [slip]
+  expect book.results().forecast(0).cutoff == :unknown
+
+  book.withdraw(slip)
+  expect book.results().forecast(0).cutoff == :firm(time(35))
+
+  for clock in [time(18), time(18, 1)] { _ = book.enter(passing(2, 0, 5000, clock)) }
+  forecast = book.results().forecast(0)
+  expect forecast.cutoff == :firm(time(35)) and forecast.is_complete
+
+  // This flag doesn't name the group start, but it's about the same runner.
+  for clock in [time(50), time(50, 1)] { _ = book.enter(passing(2, 1, 5000, clock)) }
+  expect book.results().forecast(0).cutoff == :unknown
+}
