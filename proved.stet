@@ -148,6 +148,26 @@ pub proof fn disputed_runner_has_no_forecast(results: Results, team: Int, leg: I
   claim row.pace is :unknown | :no_cutoff | :sent_off
 }
 
+// The results show when the team's next runner was sent off, so the team can't have led.
+spec fn is_shown_trailing(results: Results, team: Int, leg: Int) -> Bool {
+  results.timings.clock_at(team, start_of(leg + 1)) is not none
+}
+
+// Any other team that's in at an unknown time may have led, so nobody is given a cutoff behind the
+// leader, or a pace to one.
+pub proof fn untimed_leader_gives_no_cutoff(book: Book, leg: Int, mark: Mark) {
+  require 0 <= leg < book.race.legs.size and book.race.legs[leg].cutoff is :behind_leader(_)
+  require mark.is_from(book.lines) and (mark.at == book.race.end_of(leg) or mark.at.leg > leg)
+  require book.results().legs(mark.team)[leg].finish is none
+  require not is_shown_trailing(book.results(), mark.team, leg)
+
+  spec forecast = book.results().forecast(leg)
+  claim forecast.cutoff is :unknown and not forecast.is_complete
+  claim every team in 0..book.race.team_count {
+    book.results().pace(team, leg) is not :needed(_) | :out_of_reach(_)
+  }
+}
+
 // A time that's on a standing line is shown just as it was entered, unless its runner is disputed.
 pub proof fn entered_time_is_used(book: Book, mark: Mark) {
   require mark.is_from(book.lines)
