@@ -96,8 +96,8 @@
   left out.
 - A forecast is incomplete just when a gap cutoff is estimated without some team, or is unknown.
   With a firm cutoff or none, an unknown arrival only shows in the team's row.
-- A gap cutoff is unknown while a team that wasn't sent off there is known to be in, with its time
-  missing or disputed. A team whose arrival and group start are both disputed may have been the
-  leader, so it doesn't count as sent off.
+- A gap cutoff is unknown while a team is known to be in, with its time missing or disputed, unless
+  it counts as sent off there. It counts only while the runner who was sent off isn't disputed, even
+  if the group start turns out to be right.
 - A forecast's pace follows the rules of today's, and needs no plan for the leg. But it runs to the
   expected cutoff, and from the expected start if the runner has no known point.

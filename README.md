@@ -225,8 +225,7 @@ late team can be ranked with no flag.
 - **A forecast's cutoff** is firm if it's fixed. One behind the leader is firm once an arrival is
   known, and until then is estimated from the earliest expected arrival. It's unknown just when
   there's neither, or a team is in at an unknown time and wasn't sent off. A team in a group start
-  counts as sent off unless both that start and its arrival are disputed. So if its arrival is
-  missing, even a flagged group start can make the cutoff firm, and too late (see REVIEWS.md).
+  counts as sent off only while the runner who left in it isn't disputed.
 - **No forecast has a runner beat the fastest pace,** in its arrival or its pace to run. That's
   measured from the runner's furthest known point, or with none, from their expected start. It also
   holds from a known start, to within the clock's rounding.

@@ -3,6 +3,7 @@
 import ./ekiden { Book }
 import ./src/flags { Flag }
 import ./src/marks { Mark, same_marks, say_the_same, standing_marks }
+import ./src/pace { has_no_arrival_time }
 import ./src/possible { is_possible, is_reachable, is_too_soon, ran_through }
 import ./src/race { Checkpoint, Race, Seconds, start_of }
 import ./src/results { Results }
@@ -166,6 +167,10 @@ pub proof fn untimed_leader_gives_no_cutoff(book: Book, leg: Int, mark: Mark) {
   claim every team in 0..book.race.team_count {
     book.results().pace(team, leg) is not :needed(_) | :out_of_reach(_)
   }
+
+  prove book.results().timings.has(mark)
+  prove has_no_arrival_time(book.results().timings, mark.team, leg)
+  prove forecast.rows[mark.team].arrival is none
 }
 
 // A time that's on a standing line is shown just as it was entered, unless its runner is disputed.

@@ -55,8 +55,8 @@ proof fn even_pace_is_possible(left: Int, plan: Int, length: Int, fastest: Int) 
   }
 }
 
-// The runner isn't disputed, and needn't beat the fastest pace from their furthest known point, or
-// with none, from their expected start.
+// The runner isn't disputed or known to be in, and needn't beat the fastest pace from their
+// furthest known point, or with none, from their expected start.
 pub spec fn can_arrive(
   arrival: Int,
   timings: Timings,
@@ -66,6 +66,7 @@ pub spec fn can_arrive(
 ) -> Bool {
   race = timings.race
   if not 0 <= leg < race.legs.size or timings.is_disputed(team, leg) { return false }
+  if timings.has_entries_after(team, leg) { return false }
   if timings.last_seen(team, leg) is some((meters, clock)) {
     (arrival - clock) * 1000 >= (race.legs[leg].meters - meters) * race.fastest_pace
   } else {

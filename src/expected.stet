@@ -58,14 +58,15 @@ pub spec fn is_expected_cutoff(
   }
 }
 
-// The team is in at an unknown time, and no group start shows that it was trailing.
+// The team is in at an unknown time, and no undisputed group start shows that it was trailing.
 pub spec fn may_be_leader(timings: Timings, team: Int, leg: Int) -> Bool {
-  if not has_no_arrival_time(timings, team, leg) { return false }
-  if timings.entered(team, timings.race.end_of(leg)) is none {
-    not timings.was_sent_off(team, leg + 1)
-  } else {
-    timings.clock_at(team, start_of(leg + 1)) is none
-  }
+  has_no_arrival_time(timings, team, leg) and not counts_as_sent_off(timings, team, leg)
+}
+
+spec fn counts_as_sent_off(timings: Timings, team: Int, leg: Int) -> Bool {
+  0 <= leg < timings.race.legs.size
+    and timings.was_sent_off(team, leg + 1)
+    and not timings.is_disputed(team, leg + 1)
 }
 
 // Every row goes back to undisputed times or the gun, through forecasts for the earlier legs, and

@@ -8,7 +8,7 @@ import ./expected {
 }
 import ./pace { Pace, is_in_untimed, pace_of, pace_to_beat, pace_without_target }
 import ./plans { Plans }
-import ./race { Meters, Seconds }
+import ./race { Meters, Seconds, start_of }
 import ./timings { Timings }
 
 // A cutoff on the race clock. It's `estimated` if it's behind a leader who isn't in yet.
@@ -110,13 +110,15 @@ fn may_have_led(timings: Timings, team: Int, leg: Int) -> Bool {
   require 0 <= leg < timings.race.legs.size
   claim result == may_be_leader(timings, team, leg)
 
-  if not is_in_untimed(timings, team, leg) { return false }
+  is_in_untimed(timings, team, leg) and sent_off_at(timings, team, leg) is none
+}
 
-  // A team that was sent off was trailing. But if that's disputed along with its arrival, the group
-  // start may be the wrong one of the two.
-  not timings.was_sent_off(team, leg + 1)
-    or (timings.is_disputed(team, leg + 1)
-      and timings.entered(team, timings.race.end_of(leg)) is not none)
+// Returns when a team's next runner was sent off from the end of `leg`, which shows that the team
+// was trailing. It doesn't count while that runner is disputed, since the group start may be wrong.
+fn sent_off_at(timings: Timings, team: Int, leg: Int) -> Seconds? {
+  require 0 <= leg < timings.race.legs.size
+
+  timings.clock_at(team, start_of(leg + 1))
 }
 
 // `expected_start` only counts if the runner has no known point.

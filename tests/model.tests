@@ -300,12 +300,10 @@ fn Model.expected_cutoff(self, leg: Int, arrivals: [Seconds?]) -> ExpectedCutoff
     return if @cutoff(leg) is some(clock) { :firm(clock) } else { :no_cutoff }
   }
 
-  for team in @teams().filter(team => @is_in_untimed(team, leg)) {
-    if not @was_sent_off(team, leg + 1) { return :unknown }
-    if @start(team, leg + 1) is none and @times_of(team, leg).any(time => @is_arrival(time)) {
-      return :unknown
-    }
-  }
+  sent_off =
+    @teams().filter(team => @was_sent_off(team, leg + 1) and not @is_disputed(team, leg + 1))
+  others = @teams().filter(team => not sent_off.has(team))
+  if others.any(team => @is_in_untimed(team, leg)) { return :unknown }
 
   if @cutoff(leg) is some(clock) { return :firm(clock) }
   known = arrivals.filter_map(arrival => arrival).sorted()
