@@ -3,6 +3,7 @@
 import ../ekiden { Book }
 import ../src/entry { Entry }
 import ../src/flags { Flag }
+import ../src/pace { Target }
 import ../src/race { Checkpoint, Cutoff, Leg, Seconds }
 import ./helpers { group_start, passing, time }
 
@@ -116,4 +117,48 @@ test "a team counts as sent off only while the runner who was sent off isn't dis
   // This flag doesn't name the group start, but it's about the same runner.
   for clock in [time(50), time(50, 1)] { _ = book.enter(passing(2, 1, 5000, clock)) }
   expect book.results().forecast(0).cutoff == :unknown
+}
+
+// The leader's arrival at 30:00 is typed at 1,000 m, on line 1.
+fn mistyped_leader() -> List<Entry> {
+  [passing(0, 0, 5000, time(15)), passing(0, 0, 1000, time(30)), arrives(1, time(33))]
+}
+
+test "a disputed runner holds back today's pace, and makes the cutoff an estimate" {
+  results = book_with(mistyped_leader() + [passing(2, 0, 5000, time(18))]).results()
+  expect results.pace(2, 0) == :unknown
+  expect results.pace(1, 0) == :handed_over
+
+  forecast = results.forecast(0)
+  expect forecast.cutoff == :estimated(time(38)) and not forecast.is_complete
+  expect forecast.rows.map(row => row.margin) == [none, 300, 120]
+  expect forecast.rows[2].pace is :needed(Target { seconds_per_km: 239, .. })
+}
+
+test "with a fixed cutoff, or once the slip is corrected, the pace is given" {
+  var book = book_with(mistyped_leader() + [passing(2, 0, 5000, time(18))])
+  if each(true, false) {
+    book.set_cutoff(0, :at(time(35)))
+  } else {
+    _ = book.correct(1, arrives(0, time(30)))
+  }
+
+  forecast = book.results().forecast(0)
+  expect forecast.cutoff == :firm(time(35)) and forecast.is_complete
+  expect forecast.rows[2].pace is :needed(Target { seconds_per_km: 203, .. })
+  expect book.results().pace(2, 0) == forecast.rows[2].pace
+}
+
+test "a disputed runner holds back a pace that's out of reach too" {
+  results = book_with(mistyped_leader() + [passing(2, 0, 5000, time(30))]).results()
+  expect results.pace(2, 0) == :unknown
+  expect results.forecast(0).rows[2].pace is :out_of_reach(_)
+}
+
+test "a disputed runner on another leg holds nothing back" {
+  results =
+    book_with([arrives(0, time(30)), finishes(0, time(60)), finishes(0, time(61))]).results()
+  expect results.legs(0).map(leg => leg.is_disputed) == [false, true]
+  expect results.pace(2, 0) is :needed(_)
+  expect results.forecast(0).cutoff == :firm(time(35))
 }
