@@ -173,6 +173,23 @@ pub proof fn untimed_leader_gives_no_cutoff(book: Book, leg: Int, mark: Mark) {
   prove forecast.rows[mark.team].arrival is none
 }
 
+// So may one whose runner is disputed, wherever on the leg their times are. A cutoff behind the
+// leader is then an estimate at best, and nobody is promised a pace to it.
+pub proof fn disputed_leader_gives_no_firm_cutoff(results: Results, team: Int, leg: Int) {
+  require 0 <= team < results.timings.race.team_count and 0 <= leg < results.timings.race.legs.size
+  require results.timings.race.legs[leg].cutoff is :behind_leader(_)
+  require results.legs(team)[leg].is_disputed
+
+  spec forecast = results.forecast(leg)
+  claim if not is_shown_trailing(results, team, leg) {
+    forecast.cutoff is :unknown | :estimated(_) and not forecast.is_complete
+  }
+
+  claim every other in 0..results.timings.race.team_count {
+    results.pace(other, leg) is not :needed(_) | :out_of_reach(_)
+  }
+}
+
 // A time that's on a standing line is shown just as it was entered, unless its runner is disputed.
 pub proof fn entered_time_is_used(book: Book, mark: Mark) {
   require mark.is_from(book.lines)
