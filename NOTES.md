@@ -27,6 +27,8 @@
     forecast.
 12. A group start that's later than any standing arrival of one of its teams at that exchange is
     flagged, whatever else is in the book.
+13. A cutoff behind the leader is never firm, and gives no pace to run today, while a runner on that
+    leg is disputed, or is in at an unknown time, unless their team counts as sent off there.
 
 ## Other rules
 - A team with a missed exchange time has no rank at the finish, but has its place on the road.
@@ -58,7 +60,8 @@
 - A change of cutoff or of plan isn't a line, so it isn't in the history.
 - A pace is still given to a team that lost its own sash at an earlier group start.
 - A pace is unknown after a group start that doesn't name the team, and for a cutoff behind the
-  leader while any team is known to be in but its time is missing or disputed.
+  leader while any team is known to be in but its time is missing, or any runner on the leg is
+  disputed. That goes for one that would be out of reach too.
 - A time or a distance is at most 2,147,483,647, and a race has at most 2^30 legs.
 
 ### Shifts
@@ -94,6 +97,8 @@
 - A fixed cutoff is firm, and so is a gap after the first known arrival. Until there is one, the gap
   runs from the earliest expected arrival, and is estimated. Teams with no expected arrival are then
   left out.
+- While a runner on the leg is disputed, a gap cutoff that would be firm is estimated, at the same
+  time, unless every such runner's team counts as sent off there.
 - A forecast is incomplete just when a gap cutoff is estimated without some team, or is unknown.
   With a firm cutoff or none, an unknown arrival only shows in the team's row.
 - A gap cutoff is unknown while a team is known to be in, with its time missing or disputed, unless

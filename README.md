@@ -164,6 +164,11 @@ A cutoff behind the leader goes by the first undisputed arrival in the book, whi
 - **A pace is too slow if the true leader's arrival hasn't been entered,** since the cutoff comes
   out too late.
 
+The entries can't say whether a disputed runner is in. So with a cutoff behind the leader, **one
+disputed runner holds back everyone's pace on that leg until it's put right.** A forecast whose
+cutoff would be firm still gives its times and paces. But it's marked as estimated and incomplete,
+unless that runner's team counts as sent off.
+
 ## What's proved
 
 These hold for every race and every book, for calls that return. The claims are on the exported
@@ -218,14 +223,17 @@ late team can be ranked with no flag.
 - **The pace** that `Results.pace` gives runs from the runner's furthest time to the leg's cutoff,
   and is the slowest whole-second one that arrives with a second to spare. It's out of reach only if
   the race's fastest pace wouldn't do, and unknown only if a time that it needs is missing or
-  disputed, or the runner may already be in.
+  disputed, or the runner may already be in. With a cutoff behind the leader, there's no pace to run,
+  and none is out of reach, while any runner on the leg is disputed or is in at an unknown time.
 - **Plans change no result:** no leg time, total, place, flag or pace from `Results.pace`.
 - **A forecast** has a row for each team, in order. A known finish is its arrival, and a margin is
   the cutoff minus the arrival.
-- **A forecast's cutoff** is firm if it's fixed. One behind the leader is firm once an arrival is
-  known, and until then is estimated from the earliest expected arrival. It's unknown just when
-  there's neither, or a team is in at an unknown time and wasn't sent off. A team in a group start
-  counts as sent off only while the runner who left in it isn't disputed.
+- **A forecast's cutoff** is firm if it's fixed. One behind the leader goes by the first known
+  arrival, and until then is estimated from the earliest expected arrival. It's unknown just when
+  there's neither, or a team is in at an unknown time and wasn't sent off. Otherwise a known arrival
+  makes it firm, unless a runner on the leg is disputed and their team wasn't sent off. Then it's
+  estimated, and the forecast is incomplete. A team in a group start counts as sent off only while
+  the runner who left in it isn't disputed.
 - **No forecast has a runner beat the fastest pace,** in its arrival or its pace to run. That's
   measured from the runner's furthest known point, or with none, from their expected start. It also
   holds from a known start, to within the clock's rounding.

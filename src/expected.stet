@@ -40,12 +40,18 @@ pub spec fn is_expected_cutoff(
   planned = timings.race.legs.get(leg)?.cutoff else return false
   is_in_doubt = planned is :behind_leader(_)
     and any team in 0..timings.race.team_count { may_be_leader(timings, team, leg) }
+  may_leader_be_disputed = planned is :behind_leader(_) and any team in 0..timings.race.team_count {
+    timings.is_disputed(team, leg) and not counts_as_sent_off(timings, team, leg)
+  }
+
   is_nobody_in = every team in 0..timings.race.team_count { timings.finish(team, leg) is none }
   match cutoff {
     :no_cutoff => planned is :no_cutoff
-    :firm(clock) => not is_in_doubt and is_cutoff(timings, leg, clock)
+    :firm(clock) =>
+      not is_in_doubt and not may_leader_be_disputed and is_cutoff(timings, leg, clock)
+    :estimated(clock) if not is_nobody_in =>
+      not is_in_doubt and may_leader_be_disputed and is_cutoff(timings, leg, clock)
     :estimated(clock) => not is_in_doubt
-      and is_nobody_in
       and planned is :behind_leader(gap)
       and (any arrival in arrivals { arrival is some(first) and clock == first + gap })
       and every arrival in arrivals {
@@ -59,7 +65,7 @@ pub spec fn is_expected_cutoff(
 }
 
 // The team is in at an unknown time, and no undisputed group start shows that it was trailing.
-pub spec fn may_be_leader(timings: Timings, team: Int, leg: Int) -> Bool {
+spec fn may_be_leader(timings: Timings, team: Int, leg: Int) -> Bool {
   has_no_arrival_time(timings, team, leg) and not counts_as_sent_off(timings, team, leg)
 }
 

@@ -4,14 +4,15 @@ import ./arrival { projected_arrival }
 import ./exchange { cutoff_clock }
 import ./expected {
   agrees_with, is_expected_cutoff, is_forecast_for, is_grounded, is_pace_from, is_start_after,
-  may_be_leader, runs_from,
+  runs_from,
 }
 import ./pace { Pace, is_in_untimed, pace_of, pace_to_beat, pace_without_target }
 import ./plans { Plans }
 import ./race { Meters, Seconds, start_of }
 import ./timings { Timings }
 
-// A cutoff on the race clock. It's `estimated` if it's behind a leader who isn't in yet.
+// A cutoff on the race clock. It's `estimated` if it's behind a leader who isn't in yet, or if a
+// disputed runner may have been the leader.
 pub type ExpectedCutoff = unknown | no_cutoff | firm(Int) | estimated(Int)
 
 // One team's outlook. A value that's none is unknown.
@@ -97,20 +98,18 @@ fn expected_cutoff(timings: Timings, leg: Int, arrivals: [Seconds?]) -> Expected
     :no_cutoff => :no_cutoff
     :at(clock) => :firm(clock)
     :behind_leader(gap) => {
-      if timings.race.teams().any(team => may_have_led(timings, team, leg)) { return :unknown }
-      if cutoff_clock(timings, leg) is some(clock) { return :firm(clock) }
+      // Any team that wasn't sent off may have led, and a disputed runner may already be in.
+      contenders = timings.race.teams().filter(team => sent_off_at(timings, team, leg) is none)
+      if contenders.any(team => is_in_untimed(timings, team, leg)) { return :unknown }
+      if cutoff_clock(timings, leg) is some(clock) {
+        is_in_doubt = contenders.any(team => timings.is_disputed(team, leg))
+        return if is_in_doubt { :estimated(clock) } else { :firm(clock) }
+      }
+
       earliest = arrivals.filter_map(arrival => arrival).min() else return :unknown
       :estimated(Int(earliest) + gap)
     }
   }
-}
-
-// Whether a team is in, at a time that isn't known, and so may have been the first.
-fn may_have_led(timings: Timings, team: Int, leg: Int) -> Bool {
-  require 0 <= leg < timings.race.legs.size
-  claim result == may_be_leader(timings, team, leg)
-
-  is_in_untimed(timings, team, leg) and sent_off_at(timings, team, leg) is none
 }
 
 // Returns when a team's next runner was sent off from the end of `leg`, which shows that the team

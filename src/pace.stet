@@ -33,9 +33,11 @@ pub fn pace_of(timings: Timings, team: Int, leg: Int) -> Pace {
 
   race = timings.race
 
-  // A team that's in but untimed may be the leader, and then the real cutoff is sooner.
+  // A team that's in but untimed may be the leader, and then the real cutoff is sooner. The entries
+  // can't say whether a disputed runner is in, so the same goes for them.
   if race.legs[leg].cutoff is :behind_leader(_)
-      and race.teams().any(other => is_in_untimed(timings, other, leg)) {
+      and race.teams()
+        .any(other => is_in_untimed(timings, other, leg) or timings.is_disputed(other, leg)) {
     return :unknown
   }
 
@@ -144,7 +146,7 @@ spec fn Target.is_met_at(self, seconds_per_km: Int) -> Bool {
   is_in_time(@last_timed(), @meters_left, seconds_per_km, @cutoff)
 }
 
-// The runner may already be in, or the cutoff is behind a leader whose time isn't known.
+// The runner may already be in, or the cutoff is behind a leader whose time may not be known.
 spec fn is_in_doubt(timings: Timings, team: Int, leg: Int) -> Bool {
   if not 0 <= leg < timings.race.legs.size { return true }
   has_no_arrival_time(timings, team, leg)
@@ -152,8 +154,9 @@ spec fn is_in_doubt(timings: Timings, team: Int, leg: Int) -> Bool {
       timings.has(start) and start.at.leg == leg + 1 and start.at.meters == 0
     })
     or (timings.race.legs[leg].cutoff is :behind_leader(_)
-      and ((any other in 0..timings.race.team_count { has_no_arrival_time(timings, other, leg) })
-        or every other in 0..timings.race.team_count { timings.finish(other, leg) is none }))
+      and ((any other in 0..timings.race.team_count {
+        has_no_arrival_time(timings, other, leg) or timings.is_disputed(other, leg)
+      }) or every other in 0..timings.race.team_count { timings.finish(other, leg) is none }))
 }
 
 // The team has a mark at the exchange or beyond, but its time at the exchange isn't known.

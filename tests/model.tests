@@ -227,7 +227,10 @@ fn Model.is_in_untimed(self, team: Int, leg: Int) -> Bool {
 }
 
 pub fn Model.pace(self, team: Int, leg: Int) -> Pace {
-  @pace_between(team, leg, @start(team, leg), @cutoff(leg))
+  pace = @pace_between(team, leg, @start(team, leg), @cutoff(leg))
+  is_held_back =
+    @legs[leg].cutoff is :behind_leader(_) and @teams().any(rival => @is_disputed(rival, leg))
+  if is_held_back and pace is :needed(_) | :out_of_reach(_) { :unknown } else { pace }
 }
 
 fn Model.pace_between(self, team: Int, leg: Int, start: Int?, deadline: Int?) -> Pace {
@@ -305,7 +308,14 @@ fn Model.expected_cutoff(self, leg: Int, arrivals: [Seconds?]) -> ExpectedCutoff
   others = @teams().filter(team => not sent_off.has(team))
   if others.any(team => @is_in_untimed(team, leg)) { return :unknown }
 
-  if @cutoff(leg) is some(clock) { return :firm(clock) }
+  if @cutoff(leg) is some(clock) {
+    return if others.any(team => @is_disputed(team, leg)) {
+      :estimated(clock)
+    } else {
+      :firm(clock)
+    }
+  }
+
   known = arrivals.filter_map(arrival => arrival).sorted()
   if known.is_empty() { :unknown } else { :estimated(Int(known[0]) + gap) }
 }
