@@ -162,3 +162,47 @@ test "a disputed runner on another leg holds nothing back" {
   expect results.pace(2, 0) is :needed(_)
   expect results.forecast(0).cutoff == :firm(time(35))
 }
+
+test "a cutoff behind the leader is no later than the group start" {
+  var book = book_with([sent_off([2], time(35))])
+  steps: List<(Entry, Seconds, List<Int?>)> = [
+    (arrives(2, time(36)), time(35), [none, none, -60]),
+    (arrives(1, time(33)), time(35), [none, 120, -60]),
+    (arrives(0, time(29)), time(34), [300, 60, -120]),
+  ]
+  for (entry, cutoff, margins) in steps {
+    _ = book.enter(entry)
+    forecast = book.results().forecast(0)
+    expect forecast.cutoff == :firm(cutoff)
+    expect forecast.rows.map(row => row.margin) == margins
+    expect book.results().flags() == []
+  }
+}
+
+test "an estimated cutoff is no later than the group start either" {
+  forecast = book_with(mistyped_leader() + [sent_off([2], time(35))]).results().forecast(0)
+  expect forecast.cutoff == :estimated(time(35)) and not forecast.is_complete
+  expect forecast.rows[1].margin == 120
+}
+
+test "of two waves, the cutoff goes by the first that's known" {
+  var book = book_with([
+    arrives(0, time(30)),
+    sent_off([1], time(34)),
+    sent_off([2], time(32)),
+    arrives(2, time(36)),
+  ])
+  expect book.results().forecast(0).cutoff == :firm(time(32))
+
+  _ = book.enter(finishes(2, time(33)))
+  expect book.results().forecast(0).cutoff == :firm(time(34))
+}
+
+test "a group start leaves an unknown cutoff unknown, and a fixed one as set" {
+  entries: List<Entry> = [sent_off([2], time(35))]
+  expect book_with(entries).results().forecast(0).cutoff == :unknown
+  expect book_with(entries, :at(time(40))).results().forecast(0).cutoff == :firm(time(40))
+
+  missed_leader = [arrives(1, time(33)), finishes(0, time(60))]
+  expect book_with(entries + missed_leader).results().forecast(0).cutoff == :unknown
+}
