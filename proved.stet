@@ -190,6 +190,20 @@ pub proof fn disputed_leader_gives_no_firm_cutoff(results: Results, team: Int, l
   }
 }
 
+// A cutoff behind the leader is never after a runner is known to have been sent off, so that team
+// is never shown with time to spare.
+pub proof fn cutoff_is_not_after_a_group_start(book: Book, team: Int, leg: Int) {
+  require 0 <= team < book.race.team_count and 0 <= leg < book.race.legs.size - 1
+  require book.race.legs[leg].cutoff is :behind_leader(_)
+
+  spec next = book.results().legs(team)[leg + 1]
+  spec forecast = book.results().forecast(leg)
+  claim if next.was_sent_off and next.start is some(start) {
+    (if forecast.cutoff is :firm(clock) | :estimated(clock) { clock <= start })
+      and if forecast.rows[team].margin is some(margin) { margin <= 0 }
+  }
+}
+
 // A time that's on a standing line is shown just as it was entered, unless its runner is disputed.
 pub proof fn entered_time_is_used(book: Book, mark: Mark) {
   require mark.is_from(book.lines)
