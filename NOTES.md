@@ -29,6 +29,8 @@
     flagged, whatever else is in the book.
 13. A cutoff behind the leader is never firm, and gives no pace to run today, while a runner on that
     leg is disputed, or is in at an unknown time, unless their team counts as sent off there.
+14. A forecast's cutoff behind the leader is never later than the known start of a runner who was
+    sent off there.
 
 ## Other rules
 - A team with a missed exchange time has no rank at the finish, but has its place on the road.
@@ -97,6 +99,8 @@
 - A fixed cutoff is firm, and so is a gap after the first known arrival. Until there is one, the gap
   runs from the earliest expected arrival, and is estimated. Teams with no expected arrival are then
   left out.
+- A gap cutoff is brought forward to the earliest known start of a runner who was sent off there, if
+  that's earlier. An unknown cutoff stays unknown, a fixed one stays as set, and no flag changes.
 - While a runner on the leg is disputed, a gap cutoff that would be firm is estimated, at the same
   time, unless every such runner's team counts as sent off there.
 - A forecast is incomplete just when a gap cutoff is estimated without some team, or is unknown.

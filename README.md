@@ -234,6 +234,9 @@ late team can be ranked with no flag.
   makes it firm, unless a runner on the leg is disputed and their team wasn't sent off. Then it's
   estimated, and the forecast is incomplete. A team in a group start counts as sent off only while
   the runner who left in it isn't disputed.
+- **A forecast's cutoff behind the leader is never after a known group start.** Once an arrival is
+  known, any such cutoff is the gap after the first, or the earliest undisputed start of a runner
+  who was sent off there, whichever is earlier. That runner's team is never given time to spare.
 - **No forecast has a runner beat the fastest pace,** in its arrival or its pace to run. That's
   measured from the runner's furthest known point, or with none, from their expected start. It also
   holds from a known start, to within the clock's rounding.

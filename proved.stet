@@ -202,6 +202,19 @@ pub proof fn cutoff_is_not_after_a_group_start(book: Book, team: Int, leg: Int) 
     (if forecast.cutoff is :firm(clock) | :estimated(clock) { clock <= start })
       and if forecast.rows[team].margin is some(margin) { margin <= 0 }
   }
+
+  spec timings = book.results().timings
+  if timings.entered(team, start_of(leg + 1)) is some(start)
+      and not timings.is_disputed(team, leg + 1) {
+    prove timings.was_sent_off(team, leg + 1)
+      and timings.clock_at(team, start_of(leg + 1)) == start.clock
+    prove every other, row in forecast.rows { row.arrival == timings.finish(other, leg) }
+    prove if forecast.cutoff is :firm(clock) | :estimated(clock) { clock <= start.clock }
+    if timings.entered(team, book.race.end_of(leg)) is some(arrival) {
+      prove standing_marks(book.lines).has(start) and standing_marks(book.lines).has(arrival)
+      prove start.clock <= arrival.clock
+    }
+  }
 }
 
 // A time that's on a standing line is shown just as it was entered, unless its runner is disputed.

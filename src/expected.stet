@@ -1,7 +1,6 @@
 // What a forecast promises, for claims to hold it to. None of this runs.
 
 import ./arrival { can_arrive }
-import ./exchange { is_cutoff }
 import ./forecast { ExpectedCutoff, Forecast, ForecastRow }
 import ./pace { Pace, has_no_arrival_time, is_answer_to, is_pace_for }
 import ./race { Seconds, start_of }
@@ -21,6 +20,9 @@ pub spec fn is_forecast_for(forecast: Forecast, timings: Timings, leg: Int) -> B
 spec fn is_row_for(row: ForecastRow, cutoff: ExpectedCutoff, timings: Timings, leg: Int) -> Bool {
   0 <= leg < timings.race.legs.size
     and (if timings.finish(row.team, leg) is some(finish) { row.arrival == finish })
+    and (if any team in 0..timings.race.team_count { timings.was_sent_off(team, leg + 1) } {
+      row.arrival == timings.finish(row.team, leg)
+    })
     and (if row.pace is :handed_over | :sent_off | :no_cutoff {
       is_pace_for(row.pace, timings, row.team, leg)
     })
@@ -48,9 +50,9 @@ pub spec fn is_expected_cutoff(
   match cutoff {
     :no_cutoff => planned is :no_cutoff
     :firm(clock) =>
-      not is_in_doubt and not may_leader_be_disputed and is_cutoff(timings, leg, clock)
+      not is_in_doubt and not may_leader_be_disputed and is_closing(timings, leg, clock)
     :estimated(clock) if not is_nobody_in =>
-      not is_in_doubt and may_leader_be_disputed and is_cutoff(timings, leg, clock)
+      not is_in_doubt and may_leader_be_disputed and is_closing(timings, leg, clock)
     :estimated(clock) => not is_in_doubt
       and planned is :behind_leader(gap)
       and (any arrival in arrivals { arrival is some(first) and clock == first + gap })
@@ -61,6 +63,27 @@ pub spec fn is_expected_cutoff(
       or (planned is :behind_leader(_)
         and is_nobody_in
         and every arrival in arrivals { arrival is none })
+  }
+}
+
+// The clock is the leg's fixed cutoff. Or somebody is in, and it's the earliest of the known group
+// starts and the gaps after the known arrivals.
+spec fn is_closing(timings: Timings, leg: Int, clock: Int) -> Bool {
+  if not 0 <= leg < timings.race.legs.size { return false }
+  match timings.race.legs[leg].cutoff {
+    :no_cutoff => false
+    :at(fixed) => clock == fixed
+    :behind_leader(gap) => (any team in 0..timings.race.team_count {
+      timings.finish(team, leg) is not none
+    })
+      and (any team in 0..timings.race.team_count {
+        (timings.finish(team, leg) is some(arrival) and clock == arrival + gap)
+          or (timings.clock_at(team, start_of(leg + 1)) is some(start) and clock == start)
+      })
+      and every team in 0..timings.race.team_count {
+        (if timings.finish(team, leg) is some(arrival) { clock <= arrival + gap })
+          and if timings.clock_at(team, start_of(leg + 1)) is some(start) { clock <= start }
+      }
   }
 }
 

@@ -101,7 +101,7 @@ fn expected_cutoff(timings: Timings, leg: Int, arrivals: [Seconds?]) -> Expected
       // Any team that wasn't sent off may have led, and a disputed runner may already be in.
       contenders = timings.race.teams().filter(team => sent_off_at(timings, team, leg) is none)
       if contenders.any(team => is_in_untimed(timings, team, leg)) { return :unknown }
-      if cutoff_clock(timings, leg) is some(clock) {
+      if closing_clock(timings, leg) is some(clock) {
         is_in_doubt = contenders.any(team => timings.is_disputed(team, leg))
         return if is_in_doubt { :estimated(clock) } else { :firm(clock) }
       }
@@ -110,6 +110,24 @@ fn expected_cutoff(timings: Timings, leg: Int, arrivals: [Seconds?]) -> Expected
       :estimated(Int(earliest) + gap)
     }
   }
+}
+
+// Returns the gap after the first known arrival, or the first known group start if that's earlier.
+fn closing_clock(timings: Timings, leg: Int) -> Int? {
+  require 0 <= leg < timings.race.legs.size
+  claim every team in 0..timings.race.team_count {
+    if result is some(clock) and sent_off_at(timings, team, leg) is some(start) { clock <= start }
+  }
+
+  due = try cutoff_clock(timings, leg)
+  starts = timings.race.teams().filter_map(team => sent_off_at(timings, team, leg))
+  prove every team in 0..timings.race.team_count {
+    if sent_off_at(timings, team, leg) is some(start) { starts.has(start) }
+  } by {
+    prove timings.race.teams()[team] == team
+  }
+
+  if starts.min() is some(first) { min(due, Int(first)) } else { due }
 }
 
 // Returns when a team's next runner was sent off from the end of `leg`, which shows that the team

@@ -308,7 +308,8 @@ fn Model.expected_cutoff(self, leg: Int, arrivals: [Seconds?]) -> ExpectedCutoff
   others = @teams().filter(team => not sent_off.has(team))
   if others.any(team => @is_in_untimed(team, leg)) { return :unknown }
 
-  if @cutoff(leg) is some(clock) {
+  if @cutoff(leg) is some(due) {
+    clock = (sent_off.filter_map(team => @start(team, leg + 1)) + [due]).sorted()[0]
     return if others.any(team => @is_disputed(team, leg)) {
       :estimated(clock)
     } else {
