@@ -12,7 +12,7 @@ compile test_api
 dist/test_api
 
 compile timebook
-for name in race forecast shift; do
+for name in race forecast shift renumbered; do
   dist/timebook < "hosts/c/$name.txt" > "dist/$name.out"
   diff "hosts/c/$name.expected" "dist/$name.out"
 done
