@@ -24,6 +24,8 @@ for name in mistakes bad_shifts; do
   test "$status" = 1
 done
 
+awk -v console=dist/timebook -v session=dist/session.txt -f hosts/c/timekeeper.awk
+
 # The console mustn't report success if it lost a command or an answer.
 expect_status() {
   wanted=$1
