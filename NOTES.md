@@ -1,10 +1,7 @@
 # Notes
 
 ## Open questions about the spec
-- **Should the console say which lines a shift wrote?** By rule 5, a shift strikes out each line
-  that it moves and writes a new one, and a later `correct` or `withdraw` needs the new number. The
-  ticket has the console print just `moved N`, so the timekeeper counts on from the last line. The
-  alternative is to print each old and new number too.
+None.
 
 ## Rules that must always hold
 1. A team's total is exactly the sum of its runners' leg times, in whole seconds, including after a

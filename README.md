@@ -90,6 +90,9 @@ If a watch was off, one shift moves all of its times. This one was started 20 se
 After the three line numbers, that prints:
 
     moved 3
+    line 1 is now line 4
+    line 2 is now line 5
+    line 3 is now line 6
     Road order at 5000 m of leg 1
     place  team     time  gained
         1     1  0:15:00       -
@@ -100,9 +103,9 @@ Flagged times move too. So do the group starts onto the next leg, if the checkpo
 and each counts as one entry. Plans and fixed cutoffs stay, and times that you enter afterwards are
 taken as typed. To undo a shift, shift back by the same amount before you enter more times there.
 
-**A shift gives the times that it moves new line numbers,** as a correction does. They follow the
-book's last line, in their old order, so here lines 1 to 3 become 4 to 6. From C, call
-`ekiden_Book_shift`, and `ekiden_Book_history` says which line replaced which.
+**A shift gives the times that it moves new line numbers,** as a correction does. The console lists
+them in the order of the old numbers, and a later `correct` or `withdraw` needs the new one. From C,
+call `ekiden_Book_shift`, and `ekiden_Book_history` says which line replaced which.
 
 ## Call it from C
 

@@ -185,6 +185,19 @@ static bool withdraw(void) {
   return done.kind == ekiden_NothingOrRefusal_ok || refused(done.failed);
 }
 
+// Says which lines the book's last `count` lines replaced.
+static void print_new_numbers(int64_t count) {
+  ekiden_LineList lines = ekiden_Book_history(&book);
+  int64_t first_new = (int64_t)lines.size - count;
+  for (size_t i = 0; i < lines.size; i++) {
+    ekiden_LineState state = lines.data[i].state;
+    if (state.kind == ekiden_LineState_replaced_by && state.replaced_by >= first_new) {
+      printf("line %zu is now line %" PRId64 "\n", i + 1, state.replaced_by + 1);
+    }
+  }
+  ekiden_drop_LineList(&lines);
+}
+
 static bool shift(void) {
   ekiden_Checkpoint at;
   int32_t seconds;
@@ -192,6 +205,7 @@ static bool shift(void) {
   ekiden_IntOrRefusal moved = ekiden_Book_shift(&book, &at, seconds);
   if (moved.kind != ekiden_IntOrRefusal_ok) return refused(moved.failed);
   printf("moved %" PRId64 "\n", moved.ok);
+  print_new_numbers(moved.ok);
   return true;
 }
 

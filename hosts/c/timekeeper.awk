@@ -18,11 +18,11 @@ function type(command,    replay, text, count, size) {
   return size
 }
 
-# Each team has three slots, for its time at halfway, its arrival and its group start.
+# Each team has three slots, for a time on leg 3, and its first arrival and group start.
 function team_of(slot) { return int(slot / 3) + 1 }
 
 function entry_for(slot) {
-  if (slot % 3 == 0) return "time " team_of(slot) " 1 5000 15:00"
+  if (slot % 3 == 0) return "time " team_of(slot) " 3 5000 90:00"
   if (slot % 3 == 1) return "time " team_of(slot) " 1 10000 40:00"
   return "group 2 30:00 " team_of(slot)
 }
@@ -33,8 +33,8 @@ function write(slot,    words) {
   line[slot] = words[2] + 0
 }
 
-function shift(meters, amount,    size, at, words, last, slot) {
-  size = type("shift 1 " meters " " amount)
+function shift(checkpoint, amount,    size, at, words, last, slot) {
+  size = type("shift " checkpoint " " amount)
   if (size == 1 && answer[1] ~ /^\? /) return
   if (answer[1] != "moved " (size - 1)) fail("the shift didn't list each line that it moved")
   for (at = 2; at <= size; at++) {
@@ -47,11 +47,11 @@ function shift(meters, amount,    size, at, words, last, slot) {
   }
 }
 
-# Withdraws a time at halfway, where no other entry can put it in dispute.
+# Withdraws a time on leg 3, which no flag at the first exchange can put in dispute.
 function withdraw(slot,    size, at, words) {
   type("withdraw " line[slot])
   line[slot] = 0
-  size = type("show road 1 5000")
+  size = type("show road 3 5000")
   if (size != 2 + teams) fail("the road order wasn't shown")
   for (at = 3; at <= size; at++) {
     split(answer[at], words)
@@ -69,10 +69,10 @@ BEGIN {
     close(session)
     printed = 0
     for (slot = 0; slot < slots; slot++) line[slot] = 0
-    type("race " teams " 10000 10000")
+    type("race " teams " 10000 10000 10000")
     for (step = 0; step < 40; step++) {
       slot = int(rand() * slots)
-      if (rand() < 0.3) shift(rand() < 0.5 ? 5000 : 10000, amounts[1 + int(rand() * 3)])
+      if (rand() < 0.3) shift(rand() < 0.5 ? "3 5000" : "1 10000", amounts[1 + int(rand() * 3)])
       else if (slot % 3 == 0 && line[slot] && rand() < 0.5) withdraw(slot)
       else write(slot)
     }
