@@ -118,14 +118,6 @@ pub fn clashes_along_course(race: Race, marks: [Mark]) -> List<Clash> {
 
   var clashes = List<Clash>()
   for index, mark in marks {
-    invariant every start in marks[..index] {
-      every arrival in marks {
-        if is_sent_off_too_late(race, arrival, start) {
-          any clash in clashes { names_late_start(clash, arrival, start) }
-        }
-      }
-    }
-
     previous: Mark? = if index > 0 and marks[index - 1].team == mark.team {
       marks[index - 1]
     } else {

@@ -46,8 +46,6 @@ pub fn reconcile(race: Race, marks: [Mark]) -> Reconciled {
         timings.disputed.has(marks[later].runner())
       }
     }
-  } by {
-    prove marks[later - 1].team == marks[later].team and marks[later - 1].at == marks[later].at
   }
 
   distant = clashes_further_back(race, marks, timings.disputed)
