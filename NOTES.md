@@ -1,7 +1,11 @@
 # Notes
 
 ## Open questions about the spec
-None.
+- **Should a cutoff be firm when the only team that's in was named in a disputed group start?** Team
+  3 is sent off at 35:00 and arrives at 36:00, so a cutoff 5:00 behind the leader is firm at 35:00.
+  If its next runner is then disputed, that start is no longer known, and the cutoff is firm at
+  41:00 until the slip is put right or an earlier arrival is entered. That's taken as part of the
+  limit on a leader whose arrival wasn't entered. The alternative is to call it estimated.
 
 ## Rules that must always hold
 1. A team's total is exactly the sum of its runners' leg times, in whole seconds, including after a

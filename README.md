@@ -180,8 +180,8 @@ src/expected.stet what a forecast promises, and src/shift.stet what a shift does
 
 A runner is **disputed** while a flag names one of their lines, or the group start that they left
 in. Wherever these rules use a cutoff behind the leader, it goes by the first undisputed arrival in
-the book. So if the true leader's time is missing or disputed, that cutoff can be too late, and a
-late team can be ranked with no flag.
+the book, though a group start can bring a forecast's forward. So if the true leader's time is
+missing or disputed, that cutoff can be too late, and a late team can be ranked with no flag.
 
 - **The book.** A valid race, entry, correction, cutoff or plan is accepted and kept as given. A
   refused call changes nothing. A correction or a withdrawal strikes out just one line, and erases
@@ -225,9 +225,10 @@ late team can be ranked with no flag.
   can go unnoticed, with a total that's too short.
 - **The pace** that `Results.pace` gives runs from the runner's furthest time to the leg's cutoff,
   and is the slowest whole-second one that arrives with a second to spare. It's out of reach only if
-  the race's fastest pace wouldn't do, and unknown only if a time that it needs is missing or
-  disputed, or the runner may already be in. With a cutoff behind the leader, there's no pace to run,
-  and none is out of reach, while any runner on the leg is disputed or is in at an unknown time.
+  the race's fastest pace wouldn't do. With a cutoff behind the leader, there's no pace to run, and
+  none is out of reach, while any runner on the leg is disputed or is in at an unknown time.
+  Otherwise it's unknown only if a time that it needs is missing or disputed, or the runner may
+  already be in.
 - **Plans change no result:** no leg time, total, place, flag or pace from `Results.pace`.
 - **A forecast** has a row for each team, in order. A known finish is its arrival, and a margin is
   the cutoff minus the arrival.
