@@ -165,7 +165,8 @@ A cutoff behind the leader goes by the first undisputed arrival in the book, whi
   15:01, the cutoff goes by the next team. A late team can then lose its flag and be ranked, until
   the leader's time is put right.
 - **A pace is too slow if the true leader's arrival hasn't been entered,** since the cutoff comes
-  out too late.
+  out too late. That covers an arrival that was typed on an earlier leg. It also covers a forecast's
+  cutoff that's firm and too late because the group start's runner is disputed.
 
 The entries can't say whether a disputed runner is in. So with a cutoff behind the leader, **one
 disputed runner holds back everyone's pace on that leg until it's put right.** A forecast whose
