@@ -1,10 +1,9 @@
 // What has to hold whatever the timekeepers type, most of which here is nonsense.
 
 import random
-import ../ekiden { Book }
 import ../src/entry { Entry }
-import ../src/race { Cutoff, Meters }
-import ./helpers { book_of, end_of, group_start, passing }
+import ../src/race { Meters }
+import ./helpers { Setup, end_of, five_km, group_start, passing, results_of }
 
 // The times are near to what's possible, so that some entries clash and some don't.
 fn random_entries(seed: u64) -> List<Entry> {
@@ -21,16 +20,12 @@ fn random_entries(seed: u64) -> List<Entry> {
   })
 }
 
-fn book_with(entries: [Entry], cutoff: Cutoff) -> Book {
-  var book = book_of(entries, 2)
-  for leg in 0..2 { book.set_cutoff(leg, cutoff) }
-  book
+fn each_setup() -> Setup {
+  Setup { ..five_km, team_count: 2, cutoff: each(:no_cutoff, :at(1700), :behind_leader(300)) }
 }
 
-fn each_cutoff() -> Cutoff { each(:no_cutoff, :at(1700), :behind_leader(300)) }
-
 test "no leg is impossibly fast, and being sent off never saves time" (seed: u64) {
-  results = book_with(random_entries(seed), each_cutoff()).results()
+  results = results_of(random_entries(seed), each_setup())
   for team in 0..2 {
     for leg in results.legs(team) {
       if leg.seconds is some(seconds) { expect seconds >= 600 }
@@ -41,7 +36,7 @@ test "no leg is impossibly fast, and being sent off never saves time" (seed: u64
 
 test "no result rests on a flagged line" (seed: u64) {
   entries = random_entries(seed)
-  results = book_with(entries, each_cutoff()).results()
+  results = results_of(entries, each_setup())
   flags = results.flags()
   for line in flags.map(flag => flag.line) + flags.filter_map(flag => flag.other_line) {
     match entries[line] {
@@ -59,7 +54,7 @@ test "no result rests on a flagged line" (seed: u64) {
 
 test "without a flag, every time that was entered is used" (seed: u64) {
   entries = random_entries(seed)
-  results = book_with(entries, each_cutoff()).results()
+  results = results_of(entries, each_setup())
   if not results.flags().is_empty() { return }
   for entry in entries {
     match entry {
@@ -76,9 +71,9 @@ test "without a flag, every time that was entered is used" (seed: u64) {
 
 test "the order of the entries doesn't matter" (seed: u64) {
   entries = random_entries(seed)
-  cutoff = each_cutoff()
-  forward = book_with(entries, cutoff).results()
-  backward = book_with(entries.reversed(), cutoff).results()
+  setup = each_setup()
+  forward = results_of(entries, setup)
+  backward = results_of(entries.reversed(), setup)
   expect forward.flags().map(flag => flag.problem) == backward.flags().map(flag => flag.problem)
   for team in 0..2 {
     expect forward.legs(team) == backward.legs(team)

@@ -1,7 +1,7 @@
 import ../ekiden { Book }
 import ../src/entry { Line }
 import ../src/race { Leg }
-import ./helpers { arrival, group_start, new_book, passing }
+import ./helpers { arrival, book_of, group_start, passing }
 
 test "a race needs a team, legs with a length, and a pace" {
   legs = [Leg { meters: 5000 }]
@@ -17,14 +17,14 @@ test "a cutoff needs an exchange, and can't be negative" {
   expect Book.new(1, [Leg { meters: 5000, cutoff: :at(900) }], 120) fails :no_exchange_there
   expect Book.new(1, [Leg { meters: 5000, cutoff: :at(-1) }, last], 120) fails :negative_time
 
-  var book = new_book()
+  var book = book_of([])
   expect book.set_cutoff(2, :behind_leader(600)) fails :no_exchange_there
   expect book.set_cutoff(0, :behind_leader(-1)) fails :negative_time
   expect book.set_cutoff(each(-1, 3), :no_cutoff) fails :no_such_leg
 }
 
 test "entries are numbered in the order that they're written" {
-  var book = new_book()
+  var book = book_of([])
   expect book.enter(arrival(2, 2, 3000)) == 0
   expect book.enter(group_start(1, 0, [0, 2])) == 1
   expect book.enter(passing(0, 0, 1, 0)) == 2
@@ -33,7 +33,7 @@ test "entries are numbered in the order that they're written" {
 }
 
 test "an entry that isn't about this race is refused" {
-  var book = new_book()
+  var book = book_of([])
   expect book.enter(arrival(each(-1, 3), 0, 900)) fails :no_such_team
   expect book.enter(arrival(0, each(-1, 3), 900)) fails :no_such_leg
   expect book.enter(passing(0, 0, each(0, 5001), 900)) fails :bad_distance
@@ -47,7 +47,7 @@ test "an entry that isn't about this race is refused" {
 }
 
 test "corrected and withdrawn lines can still be read" {
-  var book = new_book()
+  var book = book_of([])
   first = book.enter(arrival(0, 0, 9000))
   second = book.correct(first, arrival(1, 0, 900))
   book.withdraw(second)
@@ -58,7 +58,7 @@ test "corrected and withdrawn lines can still be read" {
 }
 
 test "a refused correction changes nothing" {
-  var book = new_book()
+  var book = book_of([])
   stale = book.enter(arrival(0, 0, 9000))
   current = book.correct(stale, arrival(0, 0, 900))
   before = book.history()

@@ -1,5 +1,5 @@
 import ../src/flags { Flag }
-import ./helpers { arrival, book_of, end_of, group_start, passing, results_of }
+import ./helpers { Setup, arrival, book_of, end_of, five_km, group_start, passing, results_of }
 
 test "a forgotten group start is flagged, and doesn't put the team ahead" {
   var book =
@@ -148,7 +148,7 @@ test "a group start that's flagged for leaving a team out excuses no other team"
       arrival(0, 1, 2100),
       arrival(1, 1, 2040),
     ],
-    4,
+    Setup { ..five_km, team_count: 4 },
   )
 
   book.set_cutoff(0, each(:at(1100), :behind_leader(200)))

@@ -1,6 +1,6 @@
 import ../src/entry { Entry }
 import ../src/flags { Flag, Problem }
-import ./helpers { arrival, book_of, end_of, group_start, passing, results_of }
+import ./helpers { Setup, arrival, book_of, end_of, five_km, group_start, passing, results_of }
 
 fn problems(entries: [Entry]) -> List<Problem> {
   results_of(entries).flags().map(flag => flag.problem)
@@ -42,8 +42,9 @@ test "the fastest pace is possible, and a second less isn't" {
 
 test "what's too fast depends on the race's own fastest pace" {
   (fastest_pace, least) = each((i32(60), i32(300)), (i32(200), i32(1000)))
-  expect book_of([arrival(0, 0, least)], fastest_pace: fastest_pace).results().flags() == []
-  expect book_of([arrival(0, 0, least - 1)], fastest_pace: fastest_pace).results().flags()
+  setup = Setup { ..five_km, fastest_pace }
+  expect results_of([arrival(0, 0, least)], setup).flags() == []
+  expect results_of([arrival(0, 0, least - 1)], setup).flags()
     == [Flag { problem: :too_fast, team: 0, leg: 0, line: 0, other_line: none }]
 }
 

@@ -3,8 +3,10 @@
 import ../ekiden { Book }
 import ../src/forecast { Forecast }
 import ../src/pace { Target }
-import ../src/race { Checkpoint, Leg, Seconds }
-import ./helpers { group_start, passing, time }
+import ../src/race { Seconds }
+import ./helpers { Setup, arrival, book_of, end_of, group_start, passing, ten_km, time }
+
+const three_legs = Setup { ..ten_km, leg_count: 3 }
 
 fn arrivals(forecast: Forecast) -> List<Seconds?> { forecast.rows.map(row => row.arrival) }
 
@@ -14,13 +16,8 @@ fn forecasts(book: Book) -> List<Forecast> {
   List.filled_by(3, leg => book.results().forecast(leg))
 }
 
-fn at_the_gun() -> Book {
-  leg = Leg { meters: 10_000, cutoff: :behind_leader(time(5)) }
-  Book.new(3, [leg, leg, Leg { meters: 10_000 }], 120)
-}
-
 fn at_halfway() -> Book {
-  var book = at_the_gun()
+  var book = book_of([], three_legs)
   for team, clock in [time(15), time(16), time(18)] {
     _ = book.enter(passing(team, 0, 5000, clock))
   }
@@ -37,7 +34,7 @@ fn with_plans() -> Book {
 
 fn with_leader_in() -> Book {
   var book = with_plans()
-  _ = book.enter(passing(0, 0, 10_000, time(30, 40)))
+  _ = book.enter(arrival(0, 0, time(30, 40), three_legs))
   book
 }
 
@@ -69,7 +66,7 @@ test "plans carry the forecast to a later exchange, and give no result" {
     seconds_per_km: time(2, 59),
   })
 
-  at = Checkpoint { leg: each(0, 1), meters: 10_000 }
+  at = end_of(each(0, 1), three_legs)
   expect results.legs(each(0..3))[at.leg].total is none
   expect (results.standings(at).rows + results.road_order(at).rows).all(row => row.place is none)
 }
@@ -90,7 +87,7 @@ test "the cutoff is firm once the leader is in" {
 
 test "a team that was sent off has no expected arrival, and leaves the cutoff firm" {
   var book = with_leader_in()
-  _ = book.enter(passing(1, 0, 10_000, time(32, 10)))
+  _ = book.enter(arrival(1, 0, time(32, 10), three_legs))
   _ = book.enter(group_start(1, time(35, 40), [2]))
   first = book.results().forecast(0)
   expect first.cutoff == :firm(time(35, 40)) and first.is_complete
@@ -127,7 +124,7 @@ test "a missed exchange time makes the cutoff unknown, but the next runner is st
 }
 
 test "an arrival is rounded up, and is no faster than the fastest pace" {
-  var book = at_the_gun()
+  var book = book_of([], three_legs)
   _ = book.enter(passing(0, 0, 3000, time(9, 1)))
   _ = book.enter(passing(1, 0, 5, 0))
   first = book.results().forecast(0)
@@ -173,7 +170,7 @@ test "a leg with no cutoff has arrivals but no margins, and sends nobody off" {
 }
 
 test "a fixed cutoff is firm from the gun, but doesn't stand in for an unknown arrival" {
-  var book = at_the_gun()
+  var book = book_of([], three_legs)
   book.set_cutoff(0, :at(time(33)))
   book.set_plan(0, 0, time(34))
   book.set_plan(none, 1, time(30))
@@ -201,7 +198,7 @@ test "a disputed runner isn't forecast from the expected start" {
 }
 
 test "an arrival past the clock's limit is unknown" {
-  var book = at_the_gun()
+  var book = book_of([], three_legs)
   book.set_plan(0, 0, Seconds.max_value())
   book.set_plan(none, 1, time(20))
   _ = book.enter(passing(1, 0, 1, 214_749))
@@ -213,7 +210,7 @@ test "an arrival past the clock's limit is unknown" {
 
 test "a leader who's named in a group start by mistake doesn't make the runner-up's cutoff firm" {
   var book = with_leader_in()
-  _ = book.enter(passing(1, 0, 10_000, time(32, 10)))
+  _ = book.enter(arrival(1, 0, time(32, 10), three_legs))
   _ = book.enter(group_start(1, time(35, 40), [0]))
   expect book.results().forecast(0).cutoff == :unknown
 }

@@ -1,7 +1,7 @@
 import ../src/entry { Entry }
 import ../src/pace { Pace, Target }
 import ../src/race { Cutoff }
-import ./helpers { arrival, book_of, group_start, passing, results_of }
+import ./helpers { Setup, arrival, book_of, five_km, group_start, passing, results_of }
 
 // Returns the pace for team 0, with a cutoff at the end of `leg`.
 fn pace(entries: [Entry], cutoff: Cutoff, leg: Int = 0) -> Pace {
@@ -56,7 +56,7 @@ test "a cutoff that takes more than the fastest pace is out of reach" {
 
 test "what's out of reach depends on the race's own fastest pace" {
   fastest_pace = each(i32(60), i32(200))
-  var book = book_of([passing(0, 0, 4000, 900)], fastest_pace: fastest_pace)
+  var book = book_of([passing(0, 0, 4000, 900)], Setup { ..five_km, fastest_pace })
   book.set_cutoff(0, :at(901 + fastest_pace))
   expect book.results().pace(0, 0) is :needed(target) and target.seconds_per_km == fastest_pace
   book.set_cutoff(0, :at(900 + fastest_pace))

@@ -1,9 +1,9 @@
 import ../ekiden { Book }
 import ../src/race { Leg }
-import ./helpers { new_book }
+import ./helpers { book_of }
 
 test "a team goes by its own plan, or else by the leg's default" {
-  var book = new_book()
+  var book = book_of([])
   book.set_plan(2, 1, 1000)
   book.set_plan(none, 1, 900)
   expect book.plans.for_runner(2, 1) == 1000
@@ -13,7 +13,7 @@ test "a team goes by its own plan, or else by the leg's default" {
 }
 
 test "a plan can be replaced or cleared, which leaves the others alone" {
-  var book = new_book()
+  var book = book_of([])
   book.set_plan(none, 1, 900)
   book.set_plan(1, 1, 1000)
   book.set_plan(2, 1, 1000)
@@ -28,7 +28,7 @@ test "a plan can be replaced or cleared, which leaves the others alone" {
 }
 
 test "a plan needs a team and a leg of this race, and a possible pace" {
-  var book = new_book()
+  var book = book_of([])
   book.set_plan(0, 0, 600)
   before = copy book
   expect book.set_plan(each(-1, 3), 0, each(some(900), none)) fails :no_such_team

@@ -1,7 +1,7 @@
 import ../src/entry { Entry }
 import ../src/race { Checkpoint }
 import ../src/ranking { Ranking }
-import ./helpers { arrival, end_of, group_start, passing, results_of }
+import ./helpers { Setup, arrival, end_of, five_km, group_start, passing, results_of }
 
 // Returns each row as (team, seconds, place, places gained).
 fn rows(ranking: Ranking) -> List<(Int, Int?, Int?, Int?)> {
@@ -62,13 +62,17 @@ test "a missing time gives its team no place, and the others no gain" {
 }
 
 test "a team with a gap in its record is seen on the road but isn't in the standings" {
-  results = results_of([arrival(0, 1, 1800), arrival(1, 0, 910), arrival(1, 1, 1900)], 2)
+  results = results_of([arrival(0, 1, 1800), arrival(1, 0, 910), arrival(1, 1, 1900)], Setup {
+    ..five_km,
+    team_count: 2,
+  })
+
   expect rows(results.road_order(end_of(1))) == [(0, 1800, 1, none), (1, 1900, 2, 0)]
   expect rows(results.standings(end_of(1))) == [(1, 1900, 1, 0), (0, none, none, none)]
 }
 
 test "an impossible time doesn't win" {
-  results = results_of([arrival(0, 0, 90), arrival(1, 0, 900)], 2)
+  results = results_of([arrival(0, 0, 90), arrival(1, 0, 900)], Setup { ..five_km, team_count: 2 })
   ranking = each(results.standings(end_of(0)), results.road_order(end_of(0)))
   expect rows(ranking) == [(1, 900, 1, none), (0, none, none, none)]
 }

@@ -2,19 +2,12 @@
 
 import ../ekiden { Book }
 import ../src/entry { Entry, Line }
-import ../src/race { Checkpoint, Leg, Seconds }
-import ./helpers { group_start, passing, time }
+import ../src/race { Checkpoint, Seconds }
+import ./helpers { book_of, end_of, group_start, passing, ten_km, time }
 
 const halfway = Checkpoint { leg: 0, meters: 5000 }
-const exchange = Checkpoint { leg: 0, meters: 10_000 }
-const finish = Checkpoint { leg: 1, meters: 10_000 }
-
-fn book_with(entries: [Entry]) -> Book {
-  legs = [Leg { meters: 10_000, cutoff: :behind_leader(time(5)) }, Leg { meters: 10_000 }]
-  var book = Book.new(3, legs, 120)
-  for entry in entries { _ = book.enter(entry) }
-  book
-}
+const exchange = end_of(0, ten_km)
+const finish = end_of(1, ten_km)
 
 // A time for each team in turn.
 fn times_at(at: Checkpoint, clocks: [Seconds]) -> List<Entry> {
@@ -34,7 +27,7 @@ fn standing(book: Book) -> List<Entry> {
 }
 
 test "a shift moves the road order and the estimated cutoff" {
-  var book = book_with(times_at(halfway, [time(14, 40), time(15, 40), time(17, 40)]))
+  var book = book_of(times_at(halfway, [time(14, 40), time(15, 40), time(17, 40)]), ten_km)
   expect book.results().forecast(0).cutoff == :estimated(time(34, 20))
   expect book.shift(halfway, 20) == 3
   expect road_order(book, halfway) == [time(15), time(16), time(18)]
@@ -42,7 +35,7 @@ test "a shift moves the road order and the estimated cutoff" {
 }
 
 test "a shift leaves other checkpoints and later entries alone" {
-  var book = book_with(times_at(halfway, [time(15, 10), time(16, 10)]))
+  var book = book_of(times_at(halfway, [time(15, 10), time(16, 10)]), ten_km)
   _ = book.enter(passing(0, 0, 8000, time(24)))
   expect book.shift(halfway, -10) == 2
   _ = book.enter(passing(2, 0, 5000, time(18)))
@@ -51,10 +44,11 @@ test "a shift leaves other checkpoints and later entries alone" {
 }
 
 test "at an exchange, the group start moves too" {
-  var book = book_with(
+  var book = book_of(
     times_at(exchange, [time(29, 50), time(31, 50), time(35, 50)])
       + [group_start(1, time(34, 50), [2])]
-      + times_at(finish, [time(60), time(63), time(66)])
+      + times_at(finish, [time(60), time(63), time(66)]),
+    ten_km,
   )
   expect book.shift(exchange, 10) == 4
   expect leg_times(book, 0) == [time(30), time(30)]
@@ -65,7 +59,7 @@ test "at an exchange, the group start moves too" {
 }
 
 test "a fixed cutoff stays, so a shift can make a handover late" {
-  var book = book_with(times_at(exchange, [time(30), time(34, 55)]))
+  var book = book_of(times_at(exchange, [time(30), time(34, 55)]), ten_km)
   book.set_cutoff(0, :at(time(35)))
   expect book.shift(exchange, 10) == 2
   expect book.results().flags().map(flag => (flag.team, flag.problem)) == [(1, :no_group_start)]
@@ -75,7 +69,7 @@ test "a fixed cutoff stays, so a shift can make a handover late" {
 }
 
 test "a flagged time moves too, which can clear its flag" {
-  var book = book_with(times_at(halfway, [time(9, 50)]))
+  var book = book_of(times_at(halfway, [time(9, 50)]), ten_km)
   expect book.results().flags().map(flag => flag.problem) == [:too_fast]
   expect book.shift(halfway, 20) == 1
   expect book.results().flags() == []
@@ -83,7 +77,7 @@ test "a flagged time moves too, which can clear its flag" {
 }
 
 test "a shift needs a checkpoint with a time, and an amount that fits" {
-  var book = book_with(times_at(halfway, [time(15)]))
+  var book = book_of(times_at(halfway, [time(15)]), ten_km)
   before = copy book
   expect book.shift(Checkpoint { leg: each(-1, 2), meters: 5000 }, 10) fails :no_such_leg
   expect book.shift(Checkpoint { leg: 0, meters: each(0, 10_001) }, 10) fails :bad_distance
@@ -95,12 +89,13 @@ test "a shift needs a checkpoint with a time, and an amount that fits" {
 
 test "a time can reach either end of the clock, and one that would pass it stops the whole shift" {
   limit = i32.max_value()
-  var book = book_with(
+  var book = book_of(
     each(
       times_at(exchange, [1000, 2000, 900]),
       times_at(exchange, [1000, 2000]) + [group_start(1, 900, [1])],
       times_at(exchange, [1000, 900]) + [group_start(1, 2000, [1])],
-    )
+    ),
+    ten_km,
   )
   before = copy book
   expect book.shift(exchange, each(-901, i32.min_value())) fails :negative_time
@@ -110,8 +105,10 @@ test "a time can reach either end of the clock, and one that would pass it stops
 }
 
 test "the old times can still be read, and the new lines can be corrected" {
-  var book =
-    book_with([group_start(1, 2100, [1, 2]), passing(0, 0, 5000, 900), passing(0, 0, 10_000, 1800)])
+  var book = book_of(
+    [group_start(1, 2100, [1, 2]), passing(0, 0, 5000, 900), passing(0, 0, 10_000, 1800)],
+    ten_km,
+  )
   expect book.shift(exchange, 5) == 2
   expect book.history() == [
     Line { entry: group_start(1, 2100, [1, 2]), state: :replaced_by(3) },
@@ -125,7 +122,7 @@ test "the old times can still be read, and the new lines can be corrected" {
 }
 
 test "a line that was struck out doesn't move, count or stop a shift" {
-  var book = book_with(times_at(halfway, [1, 2]))
+  var book = book_of(times_at(halfway, [1, 2]), ten_km)
   book.withdraw(0)
   correction = book.correct(1, passing(1, 0, 5000, 910))
   expect book.shift(halfway, -10) == 1
@@ -135,13 +132,13 @@ test "a line that was struck out doesn't move, count or stop a shift" {
 }
 
 test "repeated and clashing times each move and count" {
-  var book = book_with([900, 900, 901].map(clock => passing(0, 0, 5000, i32(clock))))
+  var book = book_of([900, 900, 901].map(clock => passing(0, 0, 5000, i32(clock))), ten_km)
   expect book.shift(halfway, 1) == 3
   expect standing(book) == [901, 901, 902].map(clock => passing(0, 0, 5000, i32(clock)))
 }
 
 test "group starts move only with their own exchange, even before anyone is in" {
-  var book = book_with([group_start(1, 2100, [1]), group_start(1, 2200, [2])])
+  var book = book_of([group_start(1, 2100, [1]), group_start(1, 2200, [2])], ten_km)
   expect book.shift(each(halfway, finish), 10) fails :nothing_to_shift
   expect book.shift(Checkpoint { leg: 1, meters: 0 }, 10) fails :bad_distance
   expect book.shift(exchange, 10) == 2
@@ -149,7 +146,7 @@ test "group starts move only with their own exchange, even before anyone is in" 
 }
 
 test "a cutoff behind the leader follows the leader, and a plan stays" {
-  var book = book_with(times_at(exchange, [time(30)]))
+  var book = book_of(times_at(exchange, [time(30)]), ten_km)
   book.set_plan(none, 1, time(31))
   expect book.shift(exchange, 10) == 1
   expect book.results().pace(1, 0) is :needed(target) and target.cutoff == time(35, 10)

@@ -4,7 +4,7 @@ import random
 import ../ekiden { Book }
 import ../src/entry { Entry }
 import ../src/ranking { Ranking }
-import ./helpers { arrival, end_of, group_start, new_book, passing }
+import ./helpers { Setup, arrival, book_of, end_of, five_km, group_start, passing }
 
 const team_count = 6
 const leg_count = 3
@@ -54,8 +54,8 @@ fn entries_for(legs: [List<Run>]) -> List<Entry> {
 
 // The entries arrive in any order, and some are mistyped at first.
 fn keep_book(edit rng: random.Rng, take entries: List<Entry>, gap: Int) -> Book {
-  var book = new_book(team_count)
-  for leg in 0..leg_count - 1 { book.set_cutoff(leg, :behind_leader(i32(gap))) }
+  var book =
+    book_of([], Setup { ..five_km, team_count, leg_count, cutoff: :behind_leader(i32(gap)) })
   rng.shuffle(edit entries)
   for entry in entries {
     typo = arrival(rng.below(team_count), rng.below(leg_count), i32(rng.below(4000)))
