@@ -1,5 +1,7 @@
 import ../src/flags { Flag }
-import ./helpers { Setup, arrival, book_of, end_of, five_km, group_start, passing, results_of }
+import ./helpers {
+  Setup, arrival, book_of, end_of, five_km, group_start, passing, results_of, ten_km, time,
+}
 
 test "a forgotten group start is flagged, and doesn't put the team ahead" {
   var book =
@@ -83,6 +85,34 @@ test "a flagged group start doesn't excuse a late handover" {
 
   _ = book.correct(5, group_start(1, 1250, [2]))
   expect book.results().flags() == []
+}
+
+test "a second arrival doesn't let a group start excuse another team's late handover" {
+  var book = book_of(
+    [
+      arrival(0, 0, time(30), ten_km),
+      arrival(1, 0, time(37), ten_km),
+      arrival(2, 0, time(36), ten_km),
+      arrival(1, 1, time(65), ten_km),
+      group_start(1, time(53), [2]),
+      arrival(2, 0, time(66), ten_km),
+    ],
+    Setup { ..ten_km, cutoff: :at(time(35)) },
+  )
+
+  results = book.results()
+  expect results.flags() == [
+    Flag { problem: :two_times, team: 2, leg: 0, line: 5, other_line: 2 },
+    Flag { problem: :already_arrived, team: 2, leg: 1, line: 4, other_line: 2 },
+    Flag { problem: :no_group_start, team: 1, leg: 0, line: 1, other_line: none },
+  ]
+  expect results.legs(1)[1].total is none
+  expect results.standings(end_of(1, ten_km)).rows.all(row => row.place is none)
+
+  book.withdraw(5)
+  _ = book.correct(4, group_start(1, time(35), [1, 2]))
+  expect book.results().flags() == []
+  expect book.results().legs(1)[1].total == Int(time(67))
 }
 
 test "a flagged group start still closes the exchange" {

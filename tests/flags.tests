@@ -1,6 +1,8 @@
 import ../src/entry { Entry }
 import ../src/flags { Flag, Problem }
-import ./helpers { Setup, arrival, book_of, end_of, five_km, group_start, passing, results_of }
+import ./helpers {
+  Setup, arrival, book_of, end_of, five_km, group_start, passing, results_of, ten_km, time,
+}
 
 fn problems(entries: [Entry]) -> List<Problem> {
   results_of(entries).flags().map(flag => flag.problem)
@@ -91,6 +93,50 @@ test "a runner isn't sent off once the sash has arrived" {
   expect problems([arrival(0, 0, 899), group_start(1, 900, [0])]) == [:already_arrived]
   expect problems([arrival(0, 0, 900), group_start(1, 900, [0])]) == []
   expect problems([passing(0, 0, 4000, 800), group_start(1, 900, [0])]) == []
+}
+
+test "a second arrival doesn't clear the flag on a group start" {
+  var book = book_of(
+    [
+      arrival(0, 0, time(30), ten_km),
+      arrival(1, 0, time(33), ten_km),
+      group_start(1, time(35), [0]),
+      arrival(0, 0, time(36), ten_km),
+      arrival(0, 1, time(60), ten_km),
+    ],
+    ten_km,
+  )
+
+  results = book.results()
+  expect results.flags() == [
+    Flag { problem: :two_times, team: 0, leg: 0, line: 3, other_line: 0 },
+    Flag { problem: :already_arrived, team: 0, leg: 1, line: 2, other_line: 0 },
+  ]
+  expect results.legs(0).all(leg => leg.seconds is none and leg.is_disputed)
+  expect results.forecast(0).cutoff == :unknown
+
+  _ = book.correct(2, group_start(1, time(35), [2]))
+  _ = book.correct(3, arrival(2, 0, time(36), ten_km))
+  expect book.results().flags() == []
+  expect book.results().legs(0).map(leg => leg.seconds) == [1800, 1800]
+  expect book.results().forecast(0).cutoff == :firm(time(35))
+}
+
+test "a group start's flag names the latest arrival that's before it" {
+  arrivals = [time(31), time(30), time(35), time(36)].map(clock => arrival(0, 0, clock, ten_km))
+  flags = results_of(arrivals + [group_start(1, time(35), [0])], ten_km).flags()
+  expect flags.filter(flag => flag.problem is not :two_times)
+    == [Flag { problem: :already_arrived, team: 0, leg: 1, line: 4, other_line: 0 }]
+}
+
+test "each of a runner's group starts is checked against the arrival" {
+  starts = [time(29), time(35), time(36)].map(clock => group_start(1, clock, [0]))
+  results = results_of(starts + [arrival(0, 0, time(30), ten_km)], ten_km)
+  expect results.flags().filter(flag => flag.problem is not :two_times) == [
+    Flag { problem: :already_arrived, team: 0, leg: 1, line: 1, other_line: 3 },
+    Flag { problem: :already_arrived, team: 0, leg: 1, line: 2, other_line: 3 },
+  ]
+  expect results.legs(0)[0].seconds is none
 }
 
 test "correcting or withdrawing a line clears its flag" {

@@ -1,10 +1,13 @@
-// One race from the gun, with three teams and three legs of 10 km.
+// Forecasts for three teams on legs of 10 km. Many of these follow one race from the gun.
 
 import ../ekiden { Book }
+import ../src/entry { Entry }
 import ../src/forecast { Forecast }
 import ../src/pace { Target }
 import ../src/race { Seconds }
-import ./helpers { Setup, arrival, book_of, end_of, group_start, passing, ten_km, time }
+import ./helpers {
+  Setup, arrival, book_of, end_of, group_start, mistyped_leader, passing, results_of, ten_km, time,
+}
 
 const three_legs = Setup { ..ten_km, leg_count: 3 }
 
@@ -215,10 +218,103 @@ test "a leader who's named in a group start by mistake doesn't make the runner-u
   expect book.results().forecast(0).cutoff == :unknown
 }
 
-test "a slip on a team's next leg makes the cutoff unknown where it was sent off" {
-  var book = with_leader_in()
-  _ = book.enter(group_start(1, time(35, 40), [2]))
-  _ = book.enter(passing(2, 1, 5000, time(36)))
+test "a flagged group start doesn't show that a team with no arrival time was trailing" {
+  results = results_of(
+    [
+      arrival(1, 0, time(33), ten_km),
+      passing(0, 1, 2000, time(36)),
+      group_start(1, each(time(35), time(3, 50)), [0]),
+    ],
+    ten_km,
+  )
+  expect results.flags().any(flag => flag.line == 2 or flag.other_line == 2)
+
+  forecast = results.forecast(0)
+  expect forecast.cutoff == :unknown and not forecast.is_complete
+  expect forecast.rows[1].margin is none
+}
+
+test "a team counts as sent off only while the runner who was sent off isn't disputed" {
+  (leader_in, cutoff) = each(
+    (book_of([arrival(0, 0, time(30), ten_km)], ten_km), time(35)),
+    (with_leader_in(), time(35, 40)),
+  )
+
+  var book = copy leader_in
+  _ = book.enter(group_start(1, cutoff, [2]))
+  slip = book.enter(passing(2, 1, 5000, time(36)))
+  expect book.results().flags().map(flag => flag.line) == [slip]
   expect book.results().legs(2)[1].is_disputed
   expect book.results().forecast(0).cutoff == :unknown
+
+  book.withdraw(slip)
+  expect book.results().forecast(0).cutoff == :firm(cutoff)
+
+  for clock in [time(18), time(18, 1)] { _ = book.enter(passing(2, 0, 5000, clock)) }
+  forecast = book.results().forecast(0)
+  expect forecast.cutoff == :firm(cutoff) and forecast.is_complete
+
+  // This flag doesn't name the group start, but it's about the same runner.
+  for clock in [time(50), time(50, 1)] { _ = book.enter(passing(2, 1, 5000, clock)) }
+  expect book.results().forecast(0).cutoff == :unknown
+}
+
+test "a disputed runner makes the cutoff an estimate, and the others still get a pace to it" {
+  var book = book_of(mistyped_leader(), ten_km)
+  halfway = book.enter(passing(2, 0, 5000, time(18)))
+  forecast = book.results().forecast(0)
+  expect forecast.cutoff == :estimated(time(38)) and not forecast.is_complete
+  expect margins(forecast) == [none, 300, 120]
+  expect forecast.rows[2].pace is :needed(Target { seconds_per_km: 239, .. })
+
+  _ = book.correct(halfway, passing(2, 0, 5000, time(30)))
+  expect book.results().forecast(0).rows[2].pace is :out_of_reach(_)
+}
+
+test "a cutoff behind the leader is no later than the group start" {
+  var book = book_of([group_start(1, time(35), [2])], ten_km)
+  steps: List<(Entry, Seconds, List<Int?>)> = [
+    (arrival(2, 0, time(36), ten_km), time(35), [none, none, -60]),
+    (arrival(1, 0, time(33), ten_km), time(35), [none, 120, -60]),
+    (arrival(0, 0, time(29), ten_km), time(34), [300, 60, -120]),
+  ]
+  for (entry, cutoff, expected) in steps {
+    _ = book.enter(entry)
+    forecast = book.results().forecast(0)
+    expect forecast.cutoff == :firm(cutoff)
+    expect margins(forecast) == expected
+    expect book.results().flags() == []
+  }
+}
+
+test "an estimated cutoff is no later than the group start either" {
+  forecast = results_of(mistyped_leader() + [group_start(1, time(35), [2])], ten_km).forecast(0)
+  expect forecast.cutoff == :estimated(time(35)) and not forecast.is_complete
+  expect forecast.rows[1].margin == 120
+}
+
+test "of two waves, the cutoff goes by the first that's known" {
+  var book = book_of(
+    [
+      arrival(0, 0, time(30), ten_km),
+      group_start(1, time(34), [1]),
+      group_start(1, time(32), [2]),
+      arrival(2, 0, time(36), ten_km),
+    ],
+    ten_km,
+  )
+  expect book.results().forecast(0).cutoff == :firm(time(32))
+
+  _ = book.enter(arrival(2, 1, time(33), ten_km))
+  expect book.results().forecast(0).cutoff == :firm(time(34))
+}
+
+test "a group start leaves an unknown cutoff unknown, and a fixed one as set" {
+  entries: List<Entry> = [group_start(1, time(35), [2])]
+  expect results_of(entries, ten_km).forecast(0).cutoff == :unknown
+  expect results_of(entries, Setup { ..ten_km, cutoff: :at(time(40)) }).forecast(0).cutoff
+    == :firm(time(40))
+
+  missed_leader = [arrival(1, 0, time(33), ten_km), arrival(0, 1, time(60), ten_km)]
+  expect results_of(entries + missed_leader, ten_km).forecast(0).cutoff == :unknown
 }

@@ -38,6 +38,12 @@ pub fn group_start(leg: Int, clock: Seconds, teams: [Int]) -> Entry {
   :group_start(GroupStart { leg, clock, teams })
 }
 
+// In the `ten_km` race, team 0 leads at 30:00, but line 1 has that at 1,000 m. Team 1 is in at
+// 33:00, and team 2 is still out.
+pub fn mistyped_leader() -> List<Entry> {
+  [passing(0, 0, 5000, time(15)), passing(0, 0, 1000, time(30)), arrival(1, 0, time(33), ten_km)]
+}
+
 pub fn book_of(entries: [Entry], setup: Setup = five_km) -> Book {
   legs = List.filled_by(setup.leg_count, leg => Leg {
     meters: setup.leg_meters,

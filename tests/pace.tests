@@ -1,7 +1,9 @@
 import ../src/entry { Entry }
 import ../src/pace { Pace, Target }
 import ../src/race { Cutoff }
-import ./helpers { Setup, arrival, book_of, five_km, group_start, passing, results_of }
+import ./helpers {
+  Setup, arrival, book_of, five_km, group_start, mistyped_leader, passing, results_of, ten_km, time,
+}
 
 // Returns the pace for team 0, with a cutoff at the end of `leg`.
 fn pace(entries: [Entry], cutoff: Cutoff, leg: Int = 0) -> Pace {
@@ -40,6 +42,37 @@ test "the runner-up isn't taken for a leader whose time is missing or disputed" 
   ]
   expect pace(entries, :behind_leader(300)) == :unknown
   expect pace(entries, :at(1101)) is :needed(_)
+}
+
+test "a disputed runner holds back everyone's pace, even one that's out of reach" {
+  halfway = passing(2, 0, 5000, each(time(18), time(30)))
+  results = results_of(mistyped_leader() + [halfway], ten_km)
+  expect results.pace(2, 0) == :unknown
+  expect results.pace(1, 0) == :handed_over
+}
+
+test "with a fixed cutoff, or once the slip is corrected, the pace is given as in the forecast" {
+  var book = book_of(mistyped_leader() + [passing(2, 0, 5000, time(18))], ten_km)
+  if each(true, false) {
+    book.set_cutoff(0, :at(time(35)))
+  } else {
+    _ = book.correct(1, arrival(0, 0, time(30), ten_km))
+  }
+
+  results = book.results()
+  expect results.pace(2, 0) is :needed(Target { seconds_per_km: 203, .. })
+
+  forecast = results.forecast(0)
+  expect forecast.cutoff == :firm(time(35)) and forecast.is_complete
+  expect forecast.rows[2].pace == results.pace(2, 0)
+}
+
+test "a disputed runner on another leg holds nothing back" {
+  finishes = [time(60), time(61)].map(clock => arrival(0, 1, clock, ten_km))
+  results = results_of([arrival(0, 0, time(30), ten_km)] + finishes, ten_km)
+  expect results.legs(0).map(leg => leg.is_disputed) == [false, true]
+  expect results.pace(2, 0) is :needed(_)
+  expect results.forecast(0).cutoff == :firm(time(35))
 }
 
 test "a cutoff that takes more than the fastest pace is out of reach" {
