@@ -4,9 +4,9 @@ import random
 import ../ekiden { Book }
 import ../src/entry { Entry, Line }
 import ../src/race { Checkpoint, Cutoff, Leg, Race, Seconds }
-import ../src/ranking { Ranking, Row }
 import ./helpers { group_start, passing }
 import ./model { Model, PlanChange, retyped }
+import ./plain_ranking { plain_ranking }
 
 // A leg takes the least possible time plus a few of these, so that ties and near misses are common.
 const step = 50
@@ -135,28 +135,6 @@ fn model_of(book: Book) -> Model {
   Model.new(book.race.team_count, book.race.legs, book.race.fastest_pace, book.history())
 }
 
-fn plain_ranking(model: Model, times: [Int?], earlier: [Int?]) -> Ranking {
-  rivals = model.teams().filter(team => times[team] is not none and earlier[team] is not none)
-  rows = model.teams().map(team => Row {
-    team,
-    seconds: times[team],
-    place: times[team].map(_ => 1 + count_ahead(team, model.teams(), times)),
-    places_gained: if rivals.has(team) {
-      count_ahead(team, rivals, earlier) - count_ahead(team, rivals, times)
-    } else {
-      none
-    },
-  })
-
-  Ranking { rows: rows.sorted_by(row => row.place else 99), is_complete: not times.has(none) }
-}
-
-fn count_ahead(team: Int, rivals: [Int], times: [Int?]) -> Int {
-  rivals.count(
-    rival => times[rival] is some(theirs) and times[team] is some(ours) and theirs < ours
-  )
-}
-
 test "the flags, legs and paces are the model's" (seed: u64) {
   for book in random_books(seed) {
     model = model_of(book)
@@ -188,8 +166,8 @@ test "the road order and the standings are the model's, at every checkpoint" (se
         at = Checkpoint { leg, meters: i32(meters) }
         clocks = model.teams().map(team => model.clock(team, leg, meters))
         totals = model.teams().map(team => model.total(team, leg, meters))
-        expect results.road_order(at) == plain_ranking(model, clocks, starts)
-        expect results.standings(at) == plain_ranking(model, totals, before)
+        expect results.road_order(at) == plain_ranking(clocks, starts)
+        expect results.standings(at) == plain_ranking(totals, before)
       }
     }
   }

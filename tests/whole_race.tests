@@ -3,8 +3,8 @@
 import random
 import ../ekiden { Book }
 import ../src/entry { Entry }
-import ../src/ranking { Ranking }
 import ./helpers { Setup, arrival, book_of, end_of, five_km, group_start, passing }
+import ./plain_ranking { plain_ranking }
 
 const team_count = 6
 const leg_count = 3
@@ -72,30 +72,6 @@ fn keep_book(edit rng: random.Rng, take entries: List<Entry>, gap: Int) -> Book 
   book
 }
 
-fn expect_ranking(ranking: Ranking, times: [Int?], earlier: [Int?]) {
-  teams = List.filled_by(team_count, team => team)
-  expect ranking.rows.map(row => row.team) == teams.sorted_by(team => times[team] else 1_000_000)
-  expect ranking.is_complete == times.all(time => time is not none)
-
-  rivals = teams.filter(team => times[team] is not none and earlier[team] is not none)
-  for row in ranking.rows {
-    expect row.seconds == times[row.team]
-    expect row.place == times[row.team].map(_ => 1 + count_ahead(row.team, teams, times))
-    if rivals.has(row.team) {
-      expect row.places_gained
-        == count_ahead(row.team, rivals, earlier) - count_ahead(row.team, rivals, times)
-    } else {
-      expect row.places_gained is none
-    }
-  }
-}
-
-fn count_ahead(team: Int, rivals: [Int], times: [Int?]) -> Int {
-  rivals.count(
-    rival => times[rival] is some(theirs) and times[team] is some(ours) and theirs < ours
-  )
-}
-
 test "the book recovers what the runners really ran" (seed: u64) {
   var rng = random.new(seed)
   gap = 100 * rng.below(5)
@@ -123,11 +99,8 @@ test "the book recovers what the runners really ran" (seed: u64) {
       expect (row.seconds, row.total, row.was_sent_off) == (seconds, totals[team], run.was_sent_off)
     }
 
-    expect_ranking(results.standings(end_of(leg)), totals, earlier_totals)
-    expect_ranking(
-      results.road_order(end_of(leg)),
-      finishes,
-      if leg == 0 { unknown } else { starts },
-    )
+    expect results.standings(end_of(leg)) == plain_ranking(totals, earlier_totals)
+    expect results.road_order(end_of(leg))
+      == plain_ranking(finishes, if leg == 0 { unknown } else { starts })
   }
 }
