@@ -12,12 +12,12 @@ compile test_api
 dist/test_api
 
 compile timebook
-for name in race forecast shift renumbered; do
+for name in race forecast pace shift renumbered; do
   dist/timebook < "hosts/c/$name.txt" > "dist/$name.out"
   diff "hosts/c/$name.expected" "dist/$name.out"
 done
 
-for name in mistakes bad_shifts; do
+for name in mistakes bad_shifts comments wrong_kind; do
   status=0
   dist/timebook < "hosts/c/$name.txt" > "dist/$name.out" || status=$?
   diff "hosts/c/$name.expected" "dist/$name.out"

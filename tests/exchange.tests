@@ -54,6 +54,15 @@ test "a team that a group start should have named is flagged" {
   expect results.legs(each(1, 2))[1].start is none
 }
 
+test "a flag on a group start that's split over lines names one, and disputes all its runners" {
+  starts = [2, 1, 3].map(team => group_start(1, time(35), [team]))
+  setup = Setup { ..ten_km, team_count: 4 }
+  results = results_of(starts + [arrival(0, 0, time(36), setup)], setup)
+  expect results.flags()
+    == [Flag { problem: :left_out_of_group_start, team: 0, leg: 0, line: 3, other_line: 1 }]
+  expect results.legs(each(1, 2, 3))[1].is_disputed
+}
+
 test "a handover that the officials allowed after a group start can be recorded" {
   results = results_of([group_start(1, 1100, [2]), arrival(1, 0, 1105), group_start(1, 1105, [1])])
   expect results.flags() == []

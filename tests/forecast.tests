@@ -309,6 +309,21 @@ test "of two waves, the cutoff goes by the first that's known" {
   expect book.results().forecast(0).cutoff == :firm(time(34))
 }
 
+// This is one of the limits in README.md.
+test "with no leader entered, the cutoff is too late while the group start's runner is disputed" {
+  var book = book_of([group_start(1, time(35), [2]), arrival(2, 0, time(36), ten_km)], ten_km)
+  slip = book.enter(passing(2, 1, 5000, time(36)))
+  expect book.results().flags().map(flag => flag.line) == [slip]
+
+  disputed = book.results().forecast(0)
+  expect disputed.cutoff == :firm(time(41)) and disputed.is_complete
+  expect disputed.rows[2].margin == 300
+
+  book.withdraw(slip)
+  put_right = book.results().forecast(0)
+  expect put_right.cutoff == :firm(time(35)) and put_right.rows[2].margin == -60
+}
+
 test "a group start leaves an unknown cutoff unknown, and a fixed one as set" {
   entries: List<Entry> = [group_start(1, time(35), [2])]
   expect results_of(entries, ten_km).forecast(0).cutoff == :unknown

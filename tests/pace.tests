@@ -1,4 +1,5 @@
 import ../src/entry { Entry }
+import ../src/flags { Flag }
 import ../src/pace { Pace, Target }
 import ../src/race { Cutoff }
 import ./helpers {
@@ -73,6 +74,26 @@ test "a disputed runner on another leg holds nothing back" {
   expect results.legs(0).map(leg => leg.is_disputed) == [false, true]
   expect results.pace(2, 0) is :needed(_)
   expect results.forecast(0).cutoff == :firm(time(35))
+}
+
+// This is one of the limits in README.md.
+test "a pace is too slow while the leader's arrival is typed on an earlier leg" {
+  setup = Setup { ..ten_km, leg_count: 3 }
+  var book = book_of(List.filled_by(3, team => arrival(team, 0, time(30), setup)), setup)
+  slip = book.enter(arrival(0, 0, time(60), setup))
+  _ = book.enter(arrival(1, 1, time(63), setup))
+  _ = book.enter(passing(2, 1, 5000, time(48)))
+  expect book.results().flags()
+    == [Flag { problem: :two_times, team: 0, leg: 0, line: slip, other_line: 0 }]
+  expect book.results().pace(2, 1) is :needed(slow)
+    and slow.seconds_per_km == time(3, 59)
+    and slow.cutoff == time(68)
+
+  _ = book.correct(slip, arrival(0, 1, time(60), setup))
+  expect book.results().flags() == []
+  expect book.results().pace(2, 1) is :needed(right)
+    and right.seconds_per_km == time(3, 23)
+    and right.cutoff == time(65)
 }
 
 test "a cutoff that takes more than the fastest pace is out of reach" {

@@ -3,7 +3,8 @@
 import ../ekiden { Book }
 import ../src/entry { Entry, Line }
 import ../src/race { Checkpoint, Seconds }
-import ./helpers { book_of, end_of, group_start, passing, ten_km, time }
+import ../src/ranking { Row }
+import ./helpers { arrival, book_of, end_of, group_start, passing, ten_km, time }
 
 const halfway = Checkpoint { leg: 0, meters: 5000 }
 const exchange = end_of(0, ten_km)
@@ -56,6 +57,37 @@ test "at an exchange, the group start moves too" {
   expect leg_times(book, 2) == [time(36), time(31)]
   expect book.results().standings(finish).rows.map(row => row.seconds) == [3600, 3780, 4020]
   expect book.results().flags() == []
+}
+
+test "a shift of the finish leaves the earlier legs alone, and both rankings follow it" {
+  var book = book_of(
+    [
+      arrival(0, 0, time(30), ten_km),
+      group_start(1, time(35), [2]),
+      arrival(2, 0, time(36), ten_km),
+      arrival(0, 1, time(66), ten_km),
+      arrival(2, 1, time(65), ten_km),
+    ],
+    ten_km,
+  )
+  expect book.shift(finish, -10) == 2
+  expect leg_times(book, 0)[0] == time(30) and leg_times(book, 2)[0] == time(36)
+
+  unplaced = Row { team: 1, seconds: none, place: none, places_gained: none }
+  standings = book.results().standings(finish)
+  expect standings.rows == [
+    Row { team: 0, seconds: Int(time(65, 50)), place: 1, places_gained: 0 },
+    Row { team: 2, seconds: Int(time(65, 50)), place: 1, places_gained: 1 },
+    unplaced,
+  ]
+
+  road = book.results().road_order(finish)
+  expect road.rows == [
+    Row { team: 2, seconds: Int(time(64, 50)), place: 1, places_gained: 1 },
+    Row { team: 0, seconds: Int(time(65, 50)), place: 2, places_gained: -1 },
+    unplaced,
+  ]
+  expect not standings.is_complete and not road.is_complete
 }
 
 test "a fixed cutoff stays, so a shift can make a handover late" {
