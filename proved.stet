@@ -3,7 +3,7 @@
 import ./ekiden { Book }
 import ./src/flags { Flag }
 import ./src/marks { Mark, same_marks, say_the_same, standing_marks }
-import ./src/pace { has_no_arrival_time }
+import ./src/pace { is_in_at_unknown_time }
 import ./src/possible { is_possible, is_reachable, is_too_soon, ran_through }
 import ./src/race { Checkpoint, Race, Seconds, start_of }
 import ./src/results { Results }
@@ -142,7 +142,7 @@ pub proof fn disputed_runner_has_no_forecast(results: Results, team: Int, leg: I
   require results.timings.is_disputed(team, leg)
     or (leg > 0
       and results.timings.is_disputed(team, leg - 1)
-      and results.timings.is_lost(team, leg))
+      and results.timings.has_no_known_time(team, leg))
 
   spec row = results.forecast(leg).rows[team]
   claim row.arrival is none and row.margin is none
@@ -169,7 +169,7 @@ pub proof fn untimed_leader_gives_no_cutoff(book: Book, leg: Int, mark: Mark) {
   }
 
   prove book.results().timings.has(mark)
-  prove has_no_arrival_time(book.results().timings, mark.team, leg)
+  prove is_in_at_unknown_time(book.results().timings, mark.team, leg)
   prove forecast.rows[mark.team].arrival is none
 }
 

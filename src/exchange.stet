@@ -7,11 +7,12 @@ import ./possible {
 }
 import ./timings { Timings }
 
-// Returns the cutoff on the race clock, going by the arrivals that are known.
-pub fn cutoff_clock(timings: Timings, leg: Int) -> Int? {
+// Returns the cutoff that flags and `Results.pace` go by, on the race clock. One behind the leader
+// follows the known arrivals alone, unlike the forecast's, which a group start can bring forward.
+pub fn cutoff_for_results(timings: Timings, leg: Int) -> Int? {
   require 0 <= leg < timings.race.legs.size
   claim if result is some(clock) {
-    is_cutoff(timings, leg, clock)
+    is_cutoff_for_results(timings, leg, clock)
   } else {
     match timings.race.legs[leg].cutoff {
       :no_cutoff => true
@@ -42,7 +43,7 @@ fn waves(timings: Timings, leg: Int) -> List<Mark> {
 }
 
 // Flags the late handovers and sets them aside. It takes the exchanges in order, since a flag at
-// one can put the leader at the next in doubt.
+// one can dispute the leader at the next.
 pub fn set_aside_late(edit timings: Timings) -> List<Clash> {
   proved require timings.uses_all()
   claim timings.follows(old timings, result) and timings.uses_all()
@@ -108,7 +109,7 @@ fn late_handovers(timings: Timings, leg: Int) -> List<Clash> {
   // Nobody is late for the cutoff if the leader is flagged too.
   claim every clash in result {
     if clash.other is none {
-      cutoff_clock(timings, leg) is some(cutoff)
+      cutoff_for_results(timings, leg) is some(cutoff)
         and every each in result { each.mark.clock > cutoff }
     }
   }
@@ -133,7 +134,7 @@ fn late_handovers(timings: Timings, leg: Int) -> List<Clash> {
   // be right, so it can close the exchange. But it may be wrong, so it can't keep the exchange
   // open.
   first = starts.min_by(start => start.clock)
-  cutoff = cutoff_clock(timings, leg)
+  cutoff = cutoff_for_results(timings, leg)
   var clashes = List<Clash>()
   for index, mark in arrivals {
     invariant every clash in clashes {
@@ -195,7 +196,7 @@ fn handovers(timings: Timings, leg: Int) -> List<Mark> {
 }
 
 // The clock is the leg's fixed cutoff, or is its gap behind the first arrival that's known.
-pub spec fn is_cutoff(timings: Timings, leg: Int, clock: Int) -> Bool {
+pub spec fn is_cutoff_for_results(timings: Timings, leg: Int, clock: Int) -> Bool {
   if not 0 <= leg < timings.race.legs.size { return false }
   match timings.race.legs[leg].cutoff {
     :no_cutoff => false

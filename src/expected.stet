@@ -2,7 +2,7 @@
 
 import ./arrival { can_arrive }
 import ./forecast { ExpectedCutoff, Forecast, ForecastRow }
-import ./pace { Pace, has_no_arrival_time, is_answer_to, is_pace_for }
+import ./pace { Pace, is_answer_to, is_in_at_unknown_time, is_pace_for }
 import ./race { Seconds, start_of }
 import ./timings { Timings }
 
@@ -40,26 +40,27 @@ pub spec fn is_expected_cutoff(
   arrivals: [Seconds?],
 ) -> Bool {
   planned = timings.race.legs.get(leg)?.cutoff else return false
-  is_in_doubt = planned is :behind_leader(_)
-    and any team in 0..timings.race.team_count { may_be_leader(timings, team, leg) }
-  may_leader_be_disputed = planned is :behind_leader(_) and any team in 0..timings.race.team_count {
-    timings.is_disputed(team, leg) and not counts_as_sent_off(timings, team, leg)
-  }
+  may_untimed_team_have_led = planned is :behind_leader(_)
+    and any team in 0..timings.race.team_count { is_untimed_contender(timings, team, leg) }
+  may_disputed_team_have_led = planned is :behind_leader(_)
+    and any team in 0..timings.race.team_count { is_disputed_contender(timings, team, leg) }
 
   is_nobody_in = every team in 0..timings.race.team_count { timings.finish(team, leg) is none }
   match cutoff {
     :no_cutoff => planned is :no_cutoff
-    :firm(clock) =>
-      not is_in_doubt and not may_leader_be_disputed and is_closing(timings, leg, clock)
-    :estimated(clock) if not is_nobody_in =>
-      not is_in_doubt and may_leader_be_disputed and is_closing(timings, leg, clock)
-    :estimated(clock) => not is_in_doubt
+    :firm(clock) => not may_untimed_team_have_led
+      and not may_disputed_team_have_led
+      and is_cutoff_for_forecast(timings, leg, clock)
+    :estimated(clock) if not is_nobody_in => not may_untimed_team_have_led
+      and may_disputed_team_have_led
+      and is_cutoff_for_forecast(timings, leg, clock)
+    :estimated(clock) => not may_untimed_team_have_led
       and planned is :behind_leader(gap)
       and (any arrival in arrivals { arrival is some(first) and clock == first + gap })
       and every arrival in arrivals {
         if arrival is some(other) { clock <= other + gap }
       }
-    :unknown => is_in_doubt
+    :unknown => may_untimed_team_have_led
       or (planned is :behind_leader(_)
         and is_nobody_in
         and every arrival in arrivals { arrival is none })
@@ -68,7 +69,7 @@ pub spec fn is_expected_cutoff(
 
 // The clock is the leg's fixed cutoff. Or somebody is in, and it's the earliest of the known group
 // starts and the gaps after the known arrivals.
-spec fn is_closing(timings: Timings, leg: Int, clock: Int) -> Bool {
+spec fn is_cutoff_for_forecast(timings: Timings, leg: Int, clock: Int) -> Bool {
   if not 0 <= leg < timings.race.legs.size { return false }
   match timings.race.legs[leg].cutoff {
     :no_cutoff => false
@@ -87,9 +88,15 @@ spec fn is_closing(timings: Timings, leg: Int, clock: Int) -> Bool {
   }
 }
 
-// The team is in at an unknown time, and no undisputed group start shows that it was trailing.
-spec fn may_be_leader(timings: Timings, team: Int, leg: Int) -> Bool {
-  has_no_arrival_time(timings, team, leg) and not counts_as_sent_off(timings, team, leg)
+// A contender is a team that may have led, since no undisputed group start shows that it was
+// trailing. One that's in at an unknown time makes a cutoff behind the leader unknown.
+spec fn is_untimed_contender(timings: Timings, team: Int, leg: Int) -> Bool {
+  is_in_at_unknown_time(timings, team, leg) and not counts_as_sent_off(timings, team, leg)
+}
+
+// One whose runner is disputed may or may not be in, so that cutoff can't be firm.
+spec fn is_disputed_contender(timings: Timings, team: Int, leg: Int) -> Bool {
+  timings.is_disputed(team, leg) and not counts_as_sent_off(timings, team, leg)
 }
 
 spec fn counts_as_sent_off(timings: Timings, team: Int, leg: Int) -> Bool {
@@ -127,7 +134,7 @@ pub spec fn is_start_after(start: Seconds?, teammate: ForecastRow, cutoff: Expec
   match cutoff {
     :unknown => false
     :no_cutoff => clock == arrival
-    :firm(closing) | :estimated(closing) => clock == min(Int(arrival), closing)
+    :firm(deadline) | :estimated(deadline) => clock == min(Int(arrival), deadline)
   }
 }
 
@@ -162,7 +169,7 @@ pub spec fn is_pace_from(
   cutoff is :firm(clock) | :estimated(clock)
     and target.cutoff == clock
     and is_answer_to(target, pace, timings.race.fastest_pace)
-    and if timings.is_lost(team, leg) {
+    and if timings.has_no_known_time(team, leg) {
       meters == 0 and start is some(expected) and target.last_timed() == expected
     } else {
       timings.was_last_seen(team, leg, meters, target.last_timed())

@@ -1,7 +1,7 @@
 // When the teams are expected at the end of a leg, and how that compares with its cutoff.
 
 import ./arrival { projected_arrival }
-import ./exchange { cutoff_clock }
+import ./exchange { cutoff_for_results }
 import ./expected {
   agrees_with, is_expected_cutoff, is_forecast_for, is_grounded, is_pace_from, is_start_after,
   runs_from,
@@ -101,9 +101,9 @@ fn expected_cutoff(timings: Timings, leg: Int, arrivals: [Seconds?]) -> Expected
       // Any team that wasn't sent off may have led, and a disputed runner may already be in.
       contenders = timings.race.teams().filter(team => sent_off_at(timings, team, leg) is none)
       if contenders.any(team => is_in_untimed(timings, team, leg)) { return :unknown }
-      if closing_clock(timings, leg) is some(clock) {
-        is_in_doubt = contenders.any(team => timings.is_disputed(team, leg))
-        return if is_in_doubt { :estimated(clock) } else { :firm(clock) }
+      if cutoff_for_forecast(timings, leg) is some(clock) {
+        may_disputed_team_have_led = contenders.any(team => timings.is_disputed(team, leg))
+        return if may_disputed_team_have_led { :estimated(clock) } else { :firm(clock) }
       }
 
       earliest = arrivals.filter_map(arrival => arrival).min() else return :unknown
@@ -112,14 +112,15 @@ fn expected_cutoff(timings: Timings, leg: Int, arrivals: [Seconds?]) -> Expected
   }
 }
 
-// Returns the gap after the first known arrival, or the first known group start if that's earlier.
-fn closing_clock(timings: Timings, leg: Int) -> Int? {
+// Returns a forecast's cutoff behind the leader, once an arrival is known. It's the results'
+// cutoff, or the first known group start if that's earlier.
+fn cutoff_for_forecast(timings: Timings, leg: Int) -> Int? {
   require 0 <= leg < timings.race.legs.size
   claim every team in 0..timings.race.team_count {
     if result is some(clock) and sent_off_at(timings, team, leg) is some(start) { clock <= start }
   }
 
-  due = try cutoff_clock(timings, leg)
+  due = try cutoff_for_results(timings, leg)
   starts = timings.race.teams().filter_map(team => sent_off_at(timings, team, leg))
   prove every team in 0..timings.race.team_count {
     if sent_off_at(timings, team, leg) is some(start) { starts.has(start) }

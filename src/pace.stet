@@ -1,6 +1,6 @@
 // The pace that gets a runner to the exchange before the cutoff.
 
-import ./exchange { cutoff_clock, is_cutoff }
+import ./exchange { cutoff_for_results, is_cutoff_for_results }
 import ./marks { Mark }
 import ./race { Meters, Seconds, SecondsPerKm }
 import ./timings { Timings }
@@ -41,7 +41,7 @@ pub fn pace_of(timings: Timings, team: Int, leg: Int) -> Pace {
     return :unknown
   }
 
-  cutoff = cutoff_clock(timings, leg) else return :unknown
+  cutoff = cutoff_for_results(timings, leg) else return :unknown
   (meters, clock) = timings.last_seen(team, leg) else return :unknown
   pace_to_beat(cutoff, clock, race.legs[leg].meters - meters, race.fastest_pace)
 }
@@ -63,7 +63,7 @@ pub fn pace_without_target(timings: Timings, team: Int, leg: Int) -> Pace? {
 // Whether the entries show that a team has reached the exchange, but not when.
 pub fn is_in_untimed(timings: Timings, team: Int, leg: Int) -> Bool {
   require 0 <= leg < timings.race.legs.size
-  claim result == has_no_arrival_time(timings, team, leg)
+  claim result == is_in_at_unknown_time(timings, team, leg)
 
   if timings.finish(team, leg) is not none { return false }
   timings.entered(team, timings.race.end_of(leg)) is not none
@@ -112,7 +112,7 @@ pub spec fn is_pace_for(pace: Pace, timings: Timings, team: Int, leg: Int) -> Bo
     } else {
       has_cutoff
         and timings.finish(team, leg) is none
-        and (is_in_doubt(timings, team, leg) or timings.is_lost(team, leg))
+        and (is_pace_held_back(timings, team, leg) or timings.has_no_known_time(team, leg))
     }
   }
 }
@@ -130,8 +130,8 @@ pub spec fn is_answer_to(target: Target, pace: Pace, fastest: Int) -> Bool {
 spec fn is_target_for(target: Target, timings: Timings, team: Int, leg: Int) -> Bool {
   0 <= leg < timings.race.legs.size - 1
     and target.meters_left > 0
-    and is_cutoff(timings, leg, target.cutoff)
-    and not is_in_doubt(timings, team, leg)
+    and is_cutoff_for_results(timings, leg, target.cutoff)
+    and not is_pace_held_back(timings, team, leg)
     and timings.was_last_seen(
       team,
       leg,
@@ -146,21 +146,30 @@ spec fn Target.is_met_at(self, seconds_per_km: Int) -> Bool {
   is_in_time(@last_timed(), @meters_left, seconds_per_km, @cutoff)
 }
 
-// The runner may already be in, or the cutoff is behind a leader whose time may not be known.
-spec fn is_in_doubt(timings: Timings, team: Int, leg: Int) -> Bool {
+// The runner gets no pace to run, even if their own last time is known.
+spec fn is_pace_held_back(timings: Timings, team: Int, leg: Int) -> Bool {
   if not 0 <= leg < timings.race.legs.size { return true }
-  has_no_arrival_time(timings, team, leg)
-    or (any start: Mark {
-      timings.has(start) and start.at.leg == leg + 1 and start.at.meters == 0
-    })
-    or (timings.race.legs[leg].cutoff is :behind_leader(_)
-      and ((any other in 0..timings.race.team_count {
-        has_no_arrival_time(timings, other, leg) or timings.is_disputed(other, leg)
-      }) or every other in 0..timings.race.team_count { timings.finish(other, leg) is none }))
+  may_already_be_in(timings, team, leg)
+    or (timings.race.legs[leg].cutoff is :behind_leader(_) and may_lack_leaders_time(timings, leg))
+}
+
+// The team is in at an unknown time, or some team has been sent off from this exchange.
+spec fn may_already_be_in(timings: Timings, team: Int, leg: Int) -> Bool {
+  is_in_at_unknown_time(timings, team, leg) or any start: Mark {
+    timings.has(start) and start.at.leg == leg + 1 and start.at.meters == 0
+  }
+}
+
+// Some team is in at an unknown time or has a disputed runner, or no arrival is known yet.
+spec fn may_lack_leaders_time(timings: Timings, leg: Int) -> Bool {
+  if not 0 <= leg < timings.race.legs.size { return true }
+  (any team in 0..timings.race.team_count {
+    is_in_at_unknown_time(timings, team, leg) or timings.is_disputed(team, leg)
+  }) or every team in 0..timings.race.team_count { timings.finish(team, leg) is none }
 }
 
 // The team has a mark at the exchange or beyond, but its time at the exchange isn't known.
-pub spec fn has_no_arrival_time(timings: Timings, team: Int, leg: Int) -> Bool {
+pub spec fn is_in_at_unknown_time(timings: Timings, team: Int, leg: Int) -> Bool {
   0 <= leg < timings.race.legs.size and timings.finish(team, leg) is none and any mark: Mark {
     timings.has(mark)
       and mark.team == team

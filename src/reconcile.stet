@@ -28,7 +28,7 @@ pub fn reconcile(race: Race, marks: [Mark]) -> Reconciled {
 
   // A runner's times are set aside just when a clash is about them.
   claim every runner: Runner {
-    result.timings.disputed.has(runner) == result.timings.is_in_doubt(runner, result.clashes)
+    result.timings.disputed.has(runner) == result.timings.any_clash_concerns(runner, result.clashes)
   }
 
   claim every start: Mark {

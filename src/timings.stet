@@ -65,7 +65,8 @@ pub spec fn Timings.concerns(self, mark: Mark, runner: Runner) -> Bool {
       or (mark.at.meters == 0 and @has(Mark { ..mark, team: runner.team })))
 }
 
-pub spec fn Timings.is_in_doubt(self, runner: Runner, clashes: [Clash]) -> Bool {
+// A mark of one of the clashes concerns the runner.
+pub spec fn Timings.any_clash_concerns(self, runner: Runner, clashes: [Clash]) -> Bool {
   any clash in clashes {
     @concerns(clash.mark, runner) or (clash.other is some(other) and @concerns(other, runner))
   }
@@ -81,7 +82,7 @@ pub spec fn Timings.follows(self, before: Timings, clashes: [Clash]) -> Bool {
   @race == before.race
     and identical(@marks, before.marks)
     and (every runner: Runner {
-      @disputed.has(runner) == (before.disputed.has(runner) or @is_in_doubt(runner, clashes))
+      @disputed.has(runner) == (before.disputed.has(runner) or @any_clash_concerns(runner, clashes))
     })
     and every start: Mark {
       @is_flagged_start(start) == (before.is_flagged_start(start) or is_start_in(start, clashes))
@@ -236,7 +237,7 @@ pub fn Timings.last_seen(self, team: Int, leg: Int) -> (Meters, Seconds)? {
   claim if result is some((meters, clock)) {
     @was_last_seen(team, leg, meters, clock)
   } else {
-    @is_lost(team, leg)
+    @has_no_known_time(team, leg)
   }
 
   if @is_disputed(team, leg) { return none }
@@ -260,7 +261,7 @@ pub spec fn Timings.was_last_seen(self, team: Int, leg: Int, meters: Int, clock:
 }
 
 // No time of this runner's is known, not even the start.
-pub spec fn Timings.is_lost(self, team: Int, leg: Int) -> Bool {
+pub spec fn Timings.has_no_known_time(self, team: Int, leg: Int) -> Bool {
   if not 0 <= leg < @race.legs.size or @is_disputed(team, leg) { return true }
   @start(team, leg) is none
     and not any mark: Mark { @has(mark) and mark.team == team and mark.at.leg == leg }
