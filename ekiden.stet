@@ -175,7 +175,7 @@ export fn Book.results(self) -> Results {
   claim result.flags_have_cause(@lines, standing_marks(@lines))
 
   // No other entry can hide that a runner was sent off after the teammate had arrived.
-  claim result.flags_late_starts(@lines)
+  claim result.flags_starts_after_arrival(@lines)
 
   // What isn't disputed can all be true.
   claim is_possible(result.timings, standing_marks(@lines)) and has_no_late_handover(result.timings)

@@ -3,7 +3,7 @@
 import ./flags { Clash, is_early_start, is_flagged }
 import ./marks { Mark, Runner }
 import ./possible {
-  has_no_late_handover, is_accounted_for, is_handover, is_late, is_on_time, is_wave,
+  has_no_late_handover, is_accounted_for, is_handover, is_late_handover, is_on_time, is_wave,
 }
 import ./timings { Timings }
 
@@ -44,35 +44,38 @@ fn waves(timings: Timings, leg: Int) -> List<Mark> {
 
 // Flags the late handovers and sets them aside. It takes the exchanges in order, since a flag at
 // one can dispute the leader at the next.
-pub fn set_aside_late(edit timings: Timings) -> List<Clash> {
+pub fn set_aside_late_handovers(edit timings: Timings) -> List<Clash> {
   proved require timings.uses_all()
   claim timings.follows(old timings, result) and timings.uses_all()
-  claim every clash in result { timings.has_marks_of(clash) and is_late(clash, timings) }
+  claim every clash in result {
+    timings.has_marks_of(clash) and is_late_handover(clash, timings)
+  }
+
   claim has_no_late_handover(timings)
 
   var clashes = List<Clash>()
   for leg in 0..timings.race.legs.size - 1 {
     invariant timings.follows(old timings, clashes) and timings.uses_all()
     invariant every clash in clashes {
-      clash.mark.at.leg < leg and timings.has_marks_of(clash) and is_late(clash, timings)
+      clash.mark.at.leg < leg and timings.has_marks_of(clash) and is_late_handover(clash, timings)
     }
 
     invariant every mark: Mark {
       if mark.at.leg < leg and is_handover(mark, timings) { is_accounted_for(mark, timings) }
     }
 
-    clashes += set_aside_late_at(edit timings, leg)
+    clashes += set_aside_late_handovers_at(edit timings, leg)
   }
 
   clashes
 }
 
-fn set_aside_late_at(edit timings: Timings, leg: Int) -> List<Clash> {
+fn set_aside_late_handovers_at(edit timings: Timings, leg: Int) -> List<Clash> {
   require 0 <= leg < timings.race.legs.size - 1
   proved require timings.uses_all()
   claim timings.follows(old timings, result) and timings.uses_all()
   claim every clash in result {
-    clash.mark.at.leg == leg and timings.has_marks_of(clash) and is_late(clash, timings)
+    clash.mark.at.leg == leg and timings.has_marks_of(clash) and is_late_handover(clash, timings)
   }
 
   claim every mark: Mark {
@@ -103,7 +106,7 @@ fn late_handovers(timings: Timings, leg: Int) -> List<Clash> {
   require 0 <= leg < timings.race.legs.size - 1
   proved require timings.uses_all()
   claim every clash in result {
-    clash.mark.at.leg == leg and timings.has_marks_of(clash) and is_late(clash, timings)
+    clash.mark.at.leg == leg and timings.has_marks_of(clash) and is_late_handover(clash, timings)
   }
 
   // Nobody is late for the cutoff if the leader is flagged too.

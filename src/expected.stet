@@ -119,7 +119,9 @@ pub spec fn is_grounded(forecast: Forecast, timings: Timings, leg: Int) -> Bool 
       and is_grounded(before, timings, leg - 1)
       and starts.size == before.rows.size
       and starts.size == forecast.rows.size
-      and (every team, start in starts { is_start_after(start, before.rows[team], before.cutoff) })
+      and (every team, start in starts {
+        is_expected_start(start, before.rows[team], before.cutoff)
+      })
       and every team, row in forecast.rows {
         runs_from(row, starts[team], forecast.cutoff, timings, leg)
       }
@@ -128,7 +130,11 @@ pub spec fn is_grounded(forecast: Forecast, timings: Timings, leg: Int) -> Bool 
 
 // A runner who's expected to start at all does so at the teammate's arrival or at the cutoff,
 // whichever is earlier.
-pub spec fn is_start_after(start: Seconds?, teammate: ForecastRow, cutoff: ExpectedCutoff) -> Bool {
+pub spec fn is_expected_start(
+  start: Seconds?,
+  teammate: ForecastRow,
+  cutoff: ExpectedCutoff,
+) -> Bool {
   clock = start else return true
   arrival = teammate.arrival else return false
   match cutoff {

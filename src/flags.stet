@@ -3,8 +3,8 @@
 import ./entry { Line }
 import ./marks { Mark, Runner, first_lines, is_in_order }
 import ./possible {
-  disputes_two_times, has_every_late_start, is_impossible, is_reachable, is_sent_off_too_late,
-  is_too_fast, is_too_soon, names_late_start,
+  disputes_two_times, has_every_start_after_arrival, is_impossible, is_reachable,
+  is_start_after_arrival, is_too_fast, is_too_soon, names_start_after_arrival,
 }
 import ./race { Checkpoint, Race, Seconds, start_of }
 
@@ -114,7 +114,7 @@ pub fn clashes_along_course(race: Race, marks: [Mark]) -> List<Clash> {
     }
   }
 
-  claim has_every_late_start(result, race, marks)
+  claim has_every_start_after_arrival(result, race, marks)
 
   var clashes = List<Clash>()
   for index, mark in marks {
@@ -142,11 +142,11 @@ pub fn clashes_along_course(race: Race, marks: [Mark]) -> List<Clash> {
 fn latest_arrival_before(race: Race, marks: [Mark], start: Mark) -> Mark? {
   proved require is_in_order(marks) and start.fits(race) and start.is_group_start()
   claim if result is some(arrival) {
-    marks.has(arrival) and is_sent_off_too_late(race, arrival, start)
+    marks.has(arrival) and is_start_after_arrival(race, arrival, start)
   }
 
   claim every arrival in marks {
-    if is_sent_off_too_late(race, arrival, start) {
+    if is_start_after_arrival(race, arrival, start) {
       result is some(latest) and arrival.clock <= latest.clock
     }
   }

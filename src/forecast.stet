@@ -3,7 +3,7 @@
 import ./arrival { projected_arrival }
 import ./exchange { cutoff_for_results }
 import ./expected {
-  agrees_with, is_expected_cutoff, is_forecast_for, is_grounded, is_pace_from, is_start_after,
+  agrees_with, is_expected_cutoff, is_expected_start, is_forecast_for, is_grounded, is_pace_from,
   runs_from,
 }
 import ./pace { Pace, is_in_untimed, pace_of, pace_to_beat, pace_without_target }
@@ -179,7 +179,7 @@ spec fn ExpectedCutoff.is_in_range(self) -> Bool {
 // Each of the next runners leaves with the sash, or at the cutoff if that's earlier.
 fn Forecast.next_starts(self) -> List<Seconds?> {
   claim result.size == @rows.size
-  claim every team, start in result { is_start_after(start, @rows[team], @cutoff) }
+  claim every team, start in result { is_expected_start(start, @rows[team], @cutoff) }
 
   @rows.map(row => {
     if @cutoff is :no_cutoff { return row.arrival }

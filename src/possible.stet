@@ -29,7 +29,7 @@ pub spec fn is_impossible(clash: Clash, race: Race, marks: [Mark]) -> Bool {
       :out_of_order => ran_through(marks, mark.team, other.at, mark.at) and mark.clock < other.clock
       :too_fast => ran_through(marks, mark.team, other.at, mark.at)
         and is_too_fast(race, other.at, other.clock, mark)
-      :already_arrived => is_sent_off_too_late(race, other, mark)
+      :already_arrived => is_start_after_arrival(race, other, mark)
       :left_out_of_group_start | :no_group_start | :sent_off_too_soon => false
     }
   } else {
@@ -39,7 +39,7 @@ pub spec fn is_impossible(clash: Clash, race: Race, marks: [Mark]) -> Bool {
 }
 
 // The team came in after the clash's group start, or after the cutoff, and wasn't sent off.
-pub spec fn is_late(clash: Clash, timings: Timings) -> Bool {
+pub spec fn is_late_handover(clash: Clash, timings: Timings) -> Bool {
   mark = clash.mark
   is_arrival(timings.race, mark)
     and not is_sent_off(mark, timings)
@@ -87,7 +87,7 @@ pub spec fn is_reachable(mark: Mark, race: Race, marks: [Mark], disputed: Set<Ru
 }
 
 // The runner was sent off, though the teammate had already arrived.
-pub spec fn is_sent_off_too_late(race: Race, arrival: Mark, start: Mark) -> Bool {
+pub spec fn is_start_after_arrival(race: Race, arrival: Mark, start: Mark) -> Bool {
   arrival.team == start.team
     and is_arrival(race, arrival)
     and start.at == start_of(arrival.at.leg + 1)
@@ -96,18 +96,18 @@ pub spec fn is_sent_off_too_late(race: Race, arrival: Mark, start: Mark) -> Bool
 
 // Each group start that's after one of its team's arrivals clashes with the latest of those,
 // whatever other marks there are.
-pub spec fn has_every_late_start(clashes: [Clash], race: Race, marks: [Mark]) -> Bool {
+pub spec fn has_every_start_after_arrival(clashes: [Clash], race: Race, marks: [Mark]) -> Bool {
   every start in marks {
     every arrival in marks {
-      if is_sent_off_too_late(race, arrival, start) {
-        any clash in clashes { names_late_start(clash, arrival, start) }
+      if is_start_after_arrival(race, arrival, start) {
+        any clash in clashes { names_start_after_arrival(clash, arrival, start) }
       }
     }
   }
 }
 
 // The clash is between this group start and this arrival, or a later one that's still before it.
-pub spec fn names_late_start(clash: Clash, arrival: Mark, start: Mark) -> Bool {
+pub spec fn names_start_after_arrival(clash: Clash, arrival: Mark, start: Mark) -> Bool {
   clash.problem is :already_arrived
     and clash.mark == start
     and clash.other is some(named)
@@ -122,7 +122,7 @@ pub spec fn is_possible(timings: Timings, marks: [Mark]) -> Bool {
   every mark in marks {
     if not timings.disputed.has(mark.runner()) {
       is_reachable(mark, timings.race, marks, timings.disputed)
-        and every arrival in marks { not is_sent_off_too_late(timings.race, arrival, mark) }
+        and every arrival in marks { not is_start_after_arrival(timings.race, arrival, mark) }
     }
   }
 }

@@ -1,11 +1,11 @@
 // Decides which marks can be relied on.
 
-import ./exchange { set_aside_late }
+import ./exchange { set_aside_late_handovers }
 import ./flags { Clash, clashes_along_course, clashes_further_back, early_starts }
 import ./marks { Mark, Runner, is_in_order }
 import ./possible {
-  has_every_late_start, has_no_late_handover, is_impossible, is_late, is_possible,
-  is_sent_off_too_late,
+  has_every_start_after_arrival, has_no_late_handover, is_impossible, is_late_handover, is_possible,
+  is_start_after_arrival,
 }
 import ./race { Race }
 import ./timings { Timings, is_start_in }
@@ -18,12 +18,12 @@ pub fn reconcile(race: Race, marks: [Mark]) -> Reconciled {
   claim result.timings.race == race and result.timings.holds(marks)
   claim result.timings.uses_all() and is_possible(result.timings, marks)
   claim has_no_late_handover(result.timings)
-  claim has_every_late_start(result.clashes, race, marks)
+  claim has_every_start_after_arrival(result.clashes, race, marks)
   claim every clash in result.clashes { clash.is_among(marks) }
 
   // Nothing is flagged without cause.
   claim every clash in result.clashes {
-    is_impossible(clash, race, marks) or is_late(clash, result.timings)
+    is_impossible(clash, race, marks) or is_late_handover(clash, result.timings)
   }
 
   // A runner's times are set aside just when a clash is about them.
@@ -52,7 +52,7 @@ pub fn reconcile(race: Race, marks: [Mark]) -> Reconciled {
   timings.set_aside(distant)
 
   // This comes last so that a leader's impossible time doesn't make everyone else late.
-  late = set_aside_late(edit timings)
+  late = set_aside_late_handovers(edit timings)
 
   Reconciled { timings, clashes: plain + distant + late }
 }

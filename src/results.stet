@@ -8,7 +8,8 @@ import ./marks { Mark, is_in_order, standing_marks }
 import ./pace { Pace, is_pace_for, pace_of }
 import ./plans { Plans }
 import ./possible {
-  has_no_late_handover, is_impossible, is_late, is_possible, is_sent_off_too_late, names_late_start,
+  has_no_late_handover, is_impossible, is_late_handover, is_possible, is_start_after_arrival,
+  names_start_after_arrival,
 }
 import ./race { Checkpoint, Race, Seconds }
 import ./ranking { Ranking, has_gains, rank, ranks }
@@ -42,7 +43,8 @@ pub fn Results.of(race: Race, lines: [Line], plans: Plans) -> Results {
   claim result.timings.race == race and result.timings.is_from(lines)
   claim result.is_of(race, standing_marks(lines))
   claim result.heeds_flags(lines) and result.disputes_only_for_flags(lines)
-  claim result.flags_have_cause(lines, standing_marks(lines)) and result.flags_late_starts(lines)
+  claim result.flags_have_cause(lines, standing_marks(lines))
+    and result.flags_starts_after_arrival(lines)
   claim is_possible(result.timings, standing_marks(lines)) and has_no_late_handover(result.timings)
   claim result.timings.uses_all()
     and every mark: Mark { result.timings.has(mark) == mark.is_from(lines) }
@@ -61,8 +63,8 @@ pub fn Results.of(race: Race, lines: [Line], plans: Plans) -> Results {
   prove every arrival: Mark, start: Mark {
     if arrival.is_from(lines)
         and start.is_from(lines)
-        and is_sent_off_too_late(race, arrival, start) {
-      any clash in clashes { names_late_start(clash, arrival, start) }
+        and is_start_after_arrival(race, arrival, start) {
+      any clash in clashes { names_start_after_arrival(clash, arrival, start) }
     }
   }
 
@@ -101,23 +103,23 @@ pub spec fn Results.flags_have_cause(self, lines: [Line], marks: [Mark]) -> Bool
     any clash: Clash {
       flag.reports(clash)
         and flag.cites(clash, lines)
-        and (is_impossible(clash, @timings.race, marks) or is_late(clash, @timings))
+        and (is_impossible(clash, @timings.race, marks) or is_late_handover(clash, @timings))
     }
   }
 }
 
 // A group start that's after a standing arrival of one of its teams has a flag, which names the
 // latest such arrival.
-pub spec fn Results.flags_late_starts(self, lines: [Line]) -> Bool {
+pub spec fn Results.flags_starts_after_arrival(self, lines: [Line]) -> Bool {
   every arrival: Mark, start: Mark {
     if arrival.is_from(lines)
         and start.is_from(lines)
-        and is_sent_off_too_late(@timings.race, arrival, start) {
+        and is_start_after_arrival(@timings.race, arrival, start) {
       any flag in @flagged {
         any clash: Clash {
           flag.reports(clash)
             and flag.cites(clash, lines)
-            and names_late_start(clash, arrival, start)
+            and names_start_after_arrival(clash, arrival, start)
         }
       }
     }
