@@ -1,6 +1,7 @@
 // The cutoff at the exchange that ends a leg, and the teams that came in after it.
 
-import ./flags { Clash, is_early_start, is_flagged }
+import ./clash { Clash, is_flagged }
+import ./group_starts { is_early_start }
 import ./marks { Mark, Runner }
 import ./possible {
   has_no_late_handover, is_accounted_for, is_handover, is_late_handover, is_on_time, is_wave,

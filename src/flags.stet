@@ -1,12 +1,7 @@
-// Finds the entries that can't all be true.
+// What a caller is told about the entries that can't all be true.
 
+import ./clash { Clash }
 import ./entry { Line }
-import ./marks { Mark, Runner, first_lines, is_in_order }
-import ./possible {
-  disputes_two_times, has_every_start_after_arrival, is_impossible, is_reachable,
-  is_start_after_arrival, is_too_fast, is_too_soon, names_start_after_arrival,
-}
-import ./race { Checkpoint, Race, Seconds, start_of }
 
 pub table Problem         | wording: Str {
   two_times               | "two different times were entered for the same spot"
@@ -24,13 +19,6 @@ export fn Problem.message(self) -> Str { @wording }
 // A line that can't be right, or two that can't both be. `team` and `leg` say what `line` is about.
 pub data Flag { problem: Problem, team: Int, leg: Int, line: Int, other_line: Int? }
 
-// A flag, with all that its lines say.
-pub data Clash { problem: Problem, mark: Mark, other: Mark? }
-
-pub spec fn Clash.is_among(self, marks: [Mark]) -> Bool {
-  marks.has(@mark) and if @other is some(other) { marks.has(other) }
-}
-
 pub spec fn Flag.reports(self, clash: Clash) -> Bool {
   @problem == clash.problem and @team == clash.mark.team and @leg == clash.mark.at.leg
 }
@@ -47,210 +35,3 @@ pub spec fn Flag.cites(self, clash: Clash, lines: [Line]) -> Bool {
       @other_line is none
     }
 }
-
-pub spec fn is_flagged(mark: Mark, clashes: [Clash]) -> Bool {
-  any clash in clashes { clash.mark == mark or clash.other == mark }
-}
-
-pub fn flagged_marks(clashes: [Clash]) -> List<Mark> {
-  claim every mark: Mark { result.has(mark) == is_flagged(mark, clashes) }
-
-  clashes.map(clash => clash.mark) + clashes.filter_map(clash => clash.other)
-}
-
-// Finds the lines that each clash is about.
-pub fn flags_for(clashes: [Clash], lines: [Line]) -> List<Flag> {
-  proved require every clash in clashes {
-    clash.mark.is_from(lines) and if clash.other is some(other) { other.is_from(lines) }
-  }
-
-  claim result.size == clashes.size
-  claim every at, flag in result { flag.reports(clashes[at]) and flag.cites(clashes[at], lines) }
-
-  numbers = first_lines(lines, Set.of(flagged_marks(clashes)))
-  clashes.map(clash => Flag {
-    problem: clash.problem,
-    team: clash.mark.team,
-    leg: clash.mark.at.leg,
-    line: numbers[clash.mark],
-    other_line: clash.other.map(other => numbers[other]),
-  })
-}
-
-// Nobody is trailing yet if not even the fastest possible team could be in.
-pub fn is_early_start(race: Race, mark: Mark) -> Bool {
-  proved require race.covers(mark.at)
-  claim result == (mark.at.meters == 0 and is_too_soon(race, mark))
-
-  mark.is_group_start() and mark.clock < race.least_seconds(start_of(0), mark.at)
-}
-
-// Finds the group starts that can't be right, whatever else is in the book.
-pub fn early_starts(race: Race, marks: [Mark]) -> List<Clash> {
-  proved require every mark in marks { mark.fits(race) }
-  claim every clash in result { clash.is_among(marks) and is_impossible(clash, race, marks) }
-  claim every mark in marks {
-    if mark.at.meters == 0 and is_too_soon(race, mark) { is_flagged(mark, result) }
-  }
-
-  var clashes = List<Clash>()
-  for mark in marks {
-    if is_early_start(race, mark) {
-      clashes.push(Clash { problem: :sent_off_too_soon, mark, other: none })
-    }
-  }
-
-  clashes
-}
-
-// Compares each mark with the same team's previous one, and each group start with all of the team's
-// arrivals at that exchange. `marks` is in `standing_marks` order.
-pub fn clashes_along_course(race: Race, marks: [Mark]) -> List<Clash> {
-  proved require is_in_order(marks) and every mark in marks { mark.fits(race) }
-  claim every clash in result { clash.is_among(marks) and is_impossible(clash, race, marks) }
-  claim every at in 1..marks.size {
-    if marks[at - 1].team == marks[at].team and marks[at - 1].at == marks[at].at {
-      is_flagged(marks[at], result)
-    }
-  }
-
-  claim has_every_start_after_arrival(result, race, marks)
-
-  var clashes = List<Clash>()
-  for index, mark in marks {
-    previous: Mark? = if index > 0 and marks[index - 1].team == mark.team {
-      marks[index - 1]
-    } else {
-      none
-    }
-
-    from = previous?.at else start_of(0)
-    if step_problem(race, from, previous?.clock else 0, mark) is some(problem) {
-      clashes.push(Clash { problem, mark, other: previous })
-    }
-
-    if mark.is_group_start() and latest_arrival_before(race, marks, mark) is some(arrival) {
-      clashes.push(Clash { problem: :already_arrived, mark, other: arrival })
-    }
-  }
-
-  clashes
-}
-
-// Of the times that say the teammate was already in when this runner was sent off, returns the
-// latest.
-fn latest_arrival_before(race: Race, marks: [Mark], start: Mark) -> Mark? {
-  proved require is_in_order(marks) and start.fits(race) and start.is_group_start()
-  claim if result is some(arrival) {
-    marks.has(arrival) and is_start_after_arrival(race, arrival, start)
-  }
-
-  claim every arrival in marks {
-    if is_start_after_arrival(race, arrival, start) {
-      result is some(latest) and arrival.clock <= latest.clock
-    }
-  }
-
-  exchange = race.end_of(start.at.leg - 1)
-  limit = Mark { ..start, at: exchange }.sort_key()
-  found = try marks.get(marks.partition_point(mark => mark.sort_key() < limit) - 1)
-  if found.team == start.team and found.at == exchange { found } else { none }
-}
-
-// Of a team's undisputed times so far, the one that leaves it the least slack further on. Before
-// the first, it's the gun, and has no mark.
-data Anchor { at: Checkpoint, clock: Seconds = 0, mark: Mark? = none }
-
-// Finds the undisputed times that fit the mark before them, but not one further back. That happens
-// if the mark before is itself wrong, or if the second that each step is allowed for rounding adds
-// up. `marks` is in `standing_marks` order.
-pub fn clashes_further_back(race: Race, marks: [Mark], disputed: Set<Runner>) -> List<Clash> {
-  proved require is_in_order(marks) and every mark in marks { mark.fits(race) }
-  proved require disputes_two_times(marks, disputed)
-  proved require every mark in marks {
-    if mark.at.meters == 0 and is_too_soon(race, mark) { disputed.has(mark.runner()) }
-  }
-
-  claim every clash in result { clash.is_among(marks) and is_impossible(clash, race, marks) }
-  claim every mark in marks {
-    disputed.has(mark.runner())
-      or is_flagged(mark, result)
-      or is_reachable(mark, race, marks, disputed)
-  }
-
-  var clashes = List<Clash>(), anchor = Anchor { at: start_of(0) }
-  for index, mark in marks {
-    invariant race.covers(anchor.at) and anchor.is_from(marks[..index])
-    invariant anchor.is_tightest(race, marks[..index], disputed)
-    invariant every done in marks[..index] {
-      disputed.has(done.runner())
-        or is_flagged(done, clashes)
-        or is_reachable(done, race, marks, disputed)
-    }
-
-    // A runner who's sent off owes nothing to the team's earlier times, but the gun still counts.
-    if mark.is_group_start() or (index > 0 and marks[index - 1].team != mark.team) {
-      anchor = Anchor { at: start_of(0) }
-    }
-
-    if disputed.has(mark.runner()) { continue }
-    if step_problem(race, anchor.at, anchor.clock, mark) is some(problem) {
-      clashes.push(Clash { problem, mark, other: anchor.mark })
-    } else if (i128(mark.clock) - anchor.clock) * 1000 >= race.least_millis(anchor.at, mark.at) {
-      anchor = Anchor { at: mark.at, clock: mark.clock, mark }
-    }
-  }
-
-  clashes
-}
-
-// Says why a team that was at `from` at the time `clock` can't have `next` as its next mark.
-fn step_problem(race: Race, from: Checkpoint, clock: Seconds, next: Mark) -> Problem? {
-  proved require race.covers(from) and race.covers(next.at) and from.leg <= next.at.leg
-  claim if from != next.at and next.at.meters != 0 {
-    (result is none) == (next.clock >= clock and not is_too_fast(race, from, clock, next))
-  }
-
-  if from == next.at {
-    return if clock == next.clock { none } else { :two_times }
-  }
-
-  // A runner who's sent off owes nothing to the times of the teammate who's still on the road.
-  if next.is_group_start() { return none }
-
-  if next.clock < clock { return :out_of_order }
-  if Int(next.clock) - clock < race.least_seconds(from, next.at) { :too_fast } else { none }
-}
-
-// The anchor is the gun, or a mark of the last team in `done`, which hasn't been sent off since.
-spec fn Anchor.is_from(self, done: [Mark]) -> Bool {
-  mark = @mark else return self == Anchor { at: start_of(0) }
-  last = done.last() else return false
-  done.has(mark)
-    and mark.team == last.team
-    and mark.at == @at
-    and mark.clock == @clock
-    and @at.leg <= last.at.leg
-    and not is_sent_off_after(done, last.team, @at.leg)
-}
-
-// Neither the gun nor an undisputed time since that team was last sent off asks more of it.
-spec fn Anchor.is_tightest(self, race: Race, done: [Mark], disputed: Set<Runner>) -> Bool {
-  last = done.last() else return true
-  limit = slack(race, @at, @clock)
-  slack(race, start_of(0), 0) <= limit and every mark in done {
-    mark.team != last.team
-      or disputed.has(mark.runner())
-      or is_sent_off_after(done, last.team, mark.at.leg)
-      or slack(race, mark.at, mark.clock) <= limit
-  }
-}
-
-spec fn is_sent_off_after(marks: [Mark], team: Int, leg: Int) -> Bool {
-  any mark in marks {
-    mark.team == team and mark.at.meters == 0 and mark.at.leg > leg
-  }
-}
-
-// How far a time is behind the fastest possible team's, in milliseconds.
-spec fn slack(race: Race, at: Checkpoint, clock: Int) -> Int { clock * 1000 - race.best_millis(at) }

@@ -60,32 +60,7 @@ pub fn standing_marks(lines: [Line]) -> List<Mark> {
   marks
 }
 
-// Returns the number of the first line that each of the `wanted` marks is on.
-pub fn first_lines(lines: [Line], wanted: Set<Mark>) -> Map<Mark, Int> {
-  claim every mark in wanted { result.has(mark) or not mark.is_from(lines) }
-  claim every mark, number in result { 0 <= number < lines.size and mark.is_on(lines[number]) }
-
-  var numbers = Map<Mark, Int>(), marks = List<Mark>()
-  for number, line in lines {
-    invariant every mark in wanted {
-      numbers.has(mark) or every earlier in 0..number { not mark.is_on(lines[earlier]) }
-    }
-
-    marks.clear()
-    add_marks(edit marks, line)
-    spec before = numbers
-    for index, mark in marks {
-      invariant every found, _ in before { numbers.has(found) }
-      invariant every done in marks[..index] { numbers.has(done) or not wanted.has(done) }
-
-      if wanted.has(mark) and not numbers.has(mark) { numbers[mark] = number }
-    }
-  }
-
-  numbers
-}
-
-fn add_marks(edit marks: List<Mark>, line: Line) {
+pub fn add_marks(edit marks: List<Mark>, line: Line) {
   claim every mark: Mark {
     marks.has(mark) == ((old marks).has(mark) or mark.is_on(line))
   }

@@ -1,6 +1,6 @@
 // What can't be true of a race, for claims to hold the flags to. None of this runs.
 
-import ./flags { Clash }
+import ./clash { Clash }
 import ./marks { Mark, Runner }
 import ./race { Checkpoint, Race, start_of }
 import ./timings { Timings }

@@ -1,11 +1,12 @@
 // Decides which marks can be relied on.
 
+import ./clash { Clash }
+import ./course { clashes_along_course, clashes_further_back }
 import ./exchange { set_aside_late_handovers }
-import ./flags { Clash, clashes_along_course, clashes_further_back, early_starts }
+import ./group_starts { early_starts }
 import ./marks { Mark, Runner, is_in_order }
 import ./possible {
   has_every_start_after_arrival, has_no_late_handover, is_impossible, is_late_handover, is_possible,
-  is_start_after_arrival,
 }
 import ./race { Race }
 import ./timings { Timings, is_start_in }

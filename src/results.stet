@@ -1,9 +1,11 @@
 // What a book's entries add up to.
 
+import ./clash { Clash }
 import ./entry { Line }
 import ./expected { agrees_with, is_forecast_for, is_grounded }
-import ./flags { Clash, Flag, flags_for }
+import ./flags { Flag }
 import ./forecast { Forecast, forecast_of }
+import ./line_numbers { flags_for }
 import ./marks { Mark, is_in_order, standing_marks }
 import ./pace { Pace, is_pace_for, pace_of }
 import ./plans { Plans }

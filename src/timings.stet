@@ -1,7 +1,7 @@
 // The times that can be relied on, and the leg times that follow from them.
 
+import ./clash { Clash, flagged_marks, is_flagged }
 import ./entry { Line }
-import ./flags { Clash, flagged_marks, is_flagged }
 import ./marks { Mark, Runner, is_in_order }
 import ./race { Checkpoint, Meters, Race, Seconds, max_legs, start_of }
 
