@@ -2,46 +2,28 @@
 
 import ./clash { Clash, is_flagged }
 import ./flags { Problem }
-import ./group_starts { latest_arrival_before }
 import ./marks { Mark, Runner, is_in_order }
-import ./possible {
-  disputes_two_times, has_every_start_after_arrival, is_impossible, is_reachable, is_too_fast,
-  is_too_soon,
-}
+import ./possible { disputes_two_times, is_impossible, is_reachable, is_too_fast, is_too_soon }
 import ./race { Checkpoint, Race, Seconds, start_of }
 
-// Compares each mark with the same team's previous one, and each group start with all of the team's
-// arrivals at that exchange. `marks` is in `standing_marks` order.
-pub fn clashes_along_course(race: Race, marks: [Mark]) -> List<Clash> {
+// Compares the mark at `index` with the same team's previous one, or with the gun if it's the
+// team's first. `marks` is in `standing_marks` order.
+pub fn clash_with_previous(race: Race, marks: [Mark], index: Int) -> Clash? {
   proved require is_in_order(marks) and every mark in marks { mark.fits(race) }
-  claim every clash in result { clash.is_among(marks) and is_impossible(clash, race, marks) }
-  claim every at in 1..marks.size {
-    if marks[at - 1].team == marks[at].team and marks[at - 1].at == marks[at].at {
-      is_flagged(marks[at], result)
-    }
+  proved require 0 <= index < marks.size
+  claim if result is some(clash) {
+    clash.mark == marks[index] and clash.is_among(marks) and is_impossible(clash, race, marks)
   }
 
-  claim has_every_start_after_arrival(result, race, marks)
-
-  var clashes = List<Clash>()
-  for index, mark in marks {
-    previous: Mark? = if index > 0 and marks[index - 1].team == mark.team {
-      marks[index - 1]
-    } else {
-      none
-    }
-
-    from = previous?.at else start_of(0)
-    if step_problem(race, from, previous?.clock else 0, mark) is some(problem) {
-      clashes.push(Clash { problem, mark, other: previous })
-    }
-
-    if mark.is_group_start() and latest_arrival_before(race, marks, mark) is some(arrival) {
-      clashes.push(Clash { problem: :already_arrived, mark, other: arrival })
-    }
+  mark = marks[index]
+  previous: Mark? = if index > 0 and marks[index - 1].team == mark.team {
+    marks[index - 1]
+  } else {
+    none
   }
 
-  clashes
+  problem = try step_problem(race, previous?.at else start_of(0), previous?.clock else 0, mark)
+  Clash { problem, mark, other: previous }
 }
 
 // Of a team's undisputed times so far, the one that leaves it the least slack further on. Before
@@ -118,7 +100,7 @@ spec fn Anchor.is_from(self, done: [Mark]) -> Bool {
     and mark.at == @at
     and mark.clock == @clock
     and @at.leg <= last.at.leg
-    and not is_sent_off_after(done, last.team, @at.leg)
+    and not is_sent_off_on_later_leg(done, last.team, @at.leg)
 }
 
 // Neither the gun nor an undisputed time since that team was last sent off asks more of it.
@@ -128,12 +110,12 @@ spec fn Anchor.is_tightest(self, race: Race, done: [Mark], disputed: Set<Runner>
   slack(race, start_of(0), 0) <= limit and every mark in done {
     mark.team != last.team
       or disputed.has(mark.runner())
-      or is_sent_off_after(done, last.team, mark.at.leg)
+      or is_sent_off_on_later_leg(done, last.team, mark.at.leg)
       or slack(race, mark.at, mark.clock) <= limit
   }
 }
 
-spec fn is_sent_off_after(marks: [Mark], team: Int, leg: Int) -> Bool {
+spec fn is_sent_off_on_later_leg(marks: [Mark], team: Int, leg: Int) -> Bool {
   any mark in marks {
     mark.team == team and mark.at.meters == 0 and mark.at.leg > leg
   }

@@ -31,9 +31,18 @@ pub fn early_starts(race: Race, marks: [Mark]) -> List<Clash> {
   clashes
 }
 
+// Compares a group start with all of its team's arrivals at that exchange, so that a second arrival
+// can't hide the first. Any other mark has no such clash. `marks` is in `standing_marks` order.
+pub fn clash_with_arrival(race: Race, marks: [Mark], mark: Mark) -> Clash? {
+  proved require is_in_order(marks) and mark.fits(race)
+
+  if not mark.is_group_start() { return none }
+  Clash { problem: :already_arrived, mark, other: try latest_arrival_before(race, marks, mark) }
+}
+
 // Of the times that say the teammate was already in when this runner was sent off, returns the
 // latest.
-pub fn latest_arrival_before(race: Race, marks: [Mark], start: Mark) -> Mark? {
+fn latest_arrival_before(race: Race, marks: [Mark], start: Mark) -> Mark? {
   proved require is_in_order(marks) and start.fits(race) and start.is_group_start()
   claim if result is some(arrival) {
     marks.has(arrival) and is_start_after_arrival(race, arrival, start)
@@ -45,8 +54,10 @@ pub fn latest_arrival_before(race: Race, marks: [Mark], start: Mark) -> Mark? {
     }
   }
 
+  // The marks are sorted by team, spot and time, so a binary search can cut them off where an
+  // arrival in the start's own second would go. An earlier arrival is then the last that's left.
   exchange = race.end_of(start.at.leg - 1)
-  limit = Mark { ..start, at: exchange }.sort_key()
-  found = try marks.get(marks.partition_point(mark => mark.sort_key() < limit) - 1)
-  if found.team == start.team and found.at == exchange { found } else { none }
+  limit = (start.team, exchange.leg, exchange.meters, start.clock)
+  latest = try marks[..marks.partition_point(mark => mark.sort_key() < limit)].last()
+  if latest.team == start.team and latest.at == exchange { latest } else { none }
 }

@@ -1,9 +1,9 @@
 // Decides which marks can be relied on.
 
-import ./clash { Clash }
-import ./course { clashes_along_course, clashes_further_back }
+import ./clash { Clash, is_flagged }
+import ./course { clash_with_previous, clashes_further_back }
 import ./exchange { set_aside_late_handovers }
-import ./group_starts { early_starts }
+import ./group_starts { clash_with_arrival, early_starts }
 import ./marks { Mark, Runner, is_in_order }
 import ./possible {
   has_every_start_after_arrival, has_no_late_handover, is_impossible, is_late_handover, is_possible,
@@ -37,7 +37,7 @@ pub fn reconcile(race: Race, marks: [Mark]) -> Reconciled {
   }
 
   var timings = Timings.of(race, marks)
-  plain = early_starts(race, marks) + clashes_along_course(race, marks)
+  plain = early_starts(race, marks) + direct_clashes(race, marks)
   timings.set_aside(plain)
 
   // Two times at one spot are neighbors, or have only others like them in between.
@@ -56,4 +56,26 @@ pub fn reconcile(race: Race, marks: [Mark]) -> Reconciled {
   late = set_aside_late_handovers(edit timings)
 
   Reconciled { timings, clashes: plain + distant + late }
+}
+
+// Runs the two checks that compare one mark with another, whatever is disputed. They share a loop
+// so that their flags come out in the marks' order.
+fn direct_clashes(race: Race, marks: [Mark]) -> List<Clash> {
+  proved require is_in_order(marks) and every mark in marks { mark.fits(race) }
+  claim every clash in result { clash.is_among(marks) and is_impossible(clash, race, marks) }
+  claim every at in 1..marks.size {
+    if marks[at - 1].team == marks[at].team and marks[at - 1].at == marks[at].at {
+      is_flagged(marks[at], result)
+    }
+  }
+
+  claim has_every_start_after_arrival(result, race, marks)
+
+  var clashes = List<Clash>()
+  for index, mark in marks {
+    if clash_with_previous(race, marks, index) is some(clash) { clashes.push(clash) }
+    if clash_with_arrival(race, marks, mark) is some(clash) { clashes.push(clash) }
+  }
+
+  clashes
 }
