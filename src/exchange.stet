@@ -97,6 +97,9 @@ fn set_aside_late_handovers_at(edit timings: Timings, leg: Int) -> List<Clash> {
   }
 
   late = late_handovers(timings, leg)
+
+  // `set_aside` visits every runner in the book, even with no clashes. Doing that at each exchange
+  // would make the time grow with the square of the number of legs.
   if not late.is_empty() { timings.set_aside(late) }
   late
 }
@@ -128,54 +131,62 @@ fn late_handovers(timings: Timings, leg: Int) -> List<Clash> {
     }
   }
 
-  // When the runners really left counts for more than when they were due to.
   arrivals = handovers(timings, leg)
-  starts = waves(timings, leg)
-  last = starts.filter(start => is_sound(timings, leg, start)).max_by(start => start.clock)
-  if last is some(start) and arrivals.all(arrival => arrival.clock <= start.clock) { return [] }
-
-  // If there's a `last`, it's about to be flagged for leaving a team out. A flagged group start may
-  // be right, so it can close the exchange. But it may be wrong, so it can't keep the exchange
-  // open.
-  first = starts.min_by(start => start.clock)
-  cutoff = cutoff_for_results(timings, leg)
-  var clashes = List<Clash>()
-  for index, mark in arrivals {
-    invariant every clash in clashes {
-      if clash.other is none {
-        cutoff is some(clock)
-          and clock < clash.mark.clock
-          and clash.mark.clock <= (first?.clock else clash.mark.clock)
-      } else {
-        first is some(start) and start.clock < clash.mark.clock
-      }
-    }
-
-    invariant every done in arrivals[..index] {
-      is_flagged(done, clashes) or is_on_time(done, timings)
-    }
-
-    if (if_before(last, mark) else if_before(first, mark)) is some(start) {
-      clashes.push(Clash { problem: :left_out_of_group_start, mark, other: start })
-    } else if cutoff is some(clock) and clock < mark.clock {
-      clashes.push(Clash { problem: :no_group_start, mark, other: none })
-    }
-  }
-
-  clashes
+  closing = closing_of(timings, leg, arrivals) else return []
+  arrivals.filter_map(arrival => closing.clash_with(arrival))
 }
 
-// Whether a group start shows that the exchange was open until then. One at the very second that
-// its team arrived may just record a handover that the officials allowed.
-fn is_sound(timings: Timings, leg: Int, start: Mark) -> Bool {
+// When an exchange closed, which is at `closing_start` or `cutoff`, whichever is earlier.
+data Closing {
+  // The first group start. One that's flagged may be right, so it closes the exchange too.
+  closing_start: Mark?,
+  cutoff: Int?,
+  // The group start that would have kept the exchange open, if no team had come in after it. It's
+  // about to be flagged for leaving that team out, so it excuses nobody.
+  overrun_start: Mark?,
+}
+
+// Decides when the exchange closed. Returns none if a group start kept it open for all of
+// `arrivals`, since when the runners really left counts for more than when they were due to.
+fn closing_of(timings: Timings, leg: Int, arrivals: [Mark]) -> Closing? {
+  require 0 <= leg < timings.race.legs.size
+
+  starts = waves(timings, leg)
+  open_until =
+    starts.filter(start => can_keep_open(timings, leg, start)).max_by(start => start.clock)
+  if open_until is some(start) and arrivals.all(arrival => arrival.clock <= start.clock) {
+    return none
+  }
+
+  Closing {
+    closing_start: starts.min_by(start => start.clock),
+    cutoff: cutoff_for_results(timings, leg),
+    overrun_start: open_until,
+  }
+}
+
+// Whether a group start can show that the exchange was open until then. One that's flagged may be
+// wrong, and one at the very second that its team arrived may just record a handover that the
+// officials allowed.
+fn can_keep_open(timings: Timings, leg: Int, start: Mark) -> Bool {
   require 0 <= leg < timings.race.legs.size
 
   not timings.is_flagged_start(start)
     and not timings.has(Mark { ..start, at: timings.race.end_of(leg) })
 }
 
-fn if_before(start: Mark?, arrival: Mark) -> Mark? {
-  if (try start).clock < arrival.clock { start } else { none }
+// Says what a handover was late for, if anything. The overrun start is tried first, since it has to
+// be flagged.
+fn Closing.clash_with(self, arrival: Mark) -> Clash? {
+  if @overrun_start is some(start) and start.clock < arrival.clock {
+    Clash { problem: :left_out_of_group_start, mark: arrival, other: start }
+  } else if @closing_start is some(start) and start.clock < arrival.clock {
+    Clash { problem: :left_out_of_group_start, mark: arrival, other: start }
+  } else if @cutoff is some(clock) and clock < arrival.clock {
+    Clash { problem: :no_group_start, mark: arrival, other: none }
+  } else {
+    none
+  }
 }
 
 // Returns the arrivals that the book would take as the start of the team's next leg.
