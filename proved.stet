@@ -278,21 +278,10 @@ pub proof fn no_leg_is_too_fast(book: Book, team: Int, leg: Int) {
     (seconds + 1) * 1000 > book.race.legs[leg].meters * book.race.fastest_pace
   }
 
-  spec race = book.race
   spec timings = book.results().timings
-  spec marks = standing_marks(book.lines)
-  race.best_millis_of_leg(leg)
-  if timings.entered(team, race.end_of(leg)) is some(finish)
-      and timings.leg_time(team, leg) is not none {
-    prove marks.has(finish) and is_reachable(finish, race, marks, timings.disputed)
-    if leg == 0 {
-      prove ran_through(marks, team, start_of(0), finish.at)
-    } else if timings.entered(team, start_of(leg)) is some(start) {
-      prove marks.has(start) and ran_through(marks, team, start.at, finish.at)
-    } else if timings.entered(team, race.end_of(leg - 1)) is some(start) {
-      race.best_millis_of_leg(leg - 1)
-      prove marks.has(start) and ran_through(marks, team, start.at, finish.at)
-    }
+  if timings.finish(team, leg) is some(clock) {
+    spec finish = Mark { team, at: book.race.end_of(leg), clock }
+    no_split_is_too_fast(book.race, standing_marks(book.lines), timings, finish)
   }
 }
 
@@ -351,7 +340,7 @@ proof fn no_split_is_too_fast(race: Race, marks: [Mark], timings: Timings, mark:
     } else if timings.entered(team, start_of(leg)) is some(start) {
       prove marks.has(start) and ran_through(marks, team, start.at, mark.at)
     } else if timings.entered(team, race.end_of(leg - 1)) is some(start) {
-      race.best_millis_of_leg(leg - 1)
+      race.best_millis_at_exchange(leg - 1)
       prove marks.has(start) and ran_through(marks, team, start.at, mark.at)
     }
   }

@@ -111,11 +111,10 @@ pub spec fn Race.best_millis(self, at: Checkpoint) -> Int {
   (@legs[..at.leg].sum(leg => leg.meters) + at.meters) * @fastest_pace
 }
 
-pub proof fn Race.best_millis_of_leg(self, leg: Int) {
-  require 0 <= leg < @legs.size
-  claim @best_millis(@end_of(leg)) - @best_millis(start_of(leg))
-    == @legs[leg].meters * @fastest_pace
-  claim leg + 1 == @legs.size or @best_millis(@end_of(leg)) == @best_millis(start_of(leg + 1))
+// The end of one leg is the start of the next.
+pub proof fn Race.best_millis_at_exchange(self, leg: Int) {
+  require 0 <= leg < @legs.size - 1
+  claim @best_millis(@end_of(leg)) == @best_millis(start_of(leg + 1))
 }
 
 pub proof fn Race.best_millis_into_leg(self, at: Checkpoint) {
