@@ -73,8 +73,9 @@ pub fn clashes_further_back(race: Race, marks: [Mark], disputed: Set<Runner>) ->
   clashes
 }
 
-// Says why a team that was at `from` at the time `clock` can't have `next` as its next mark.
-fn step_problem(race: Race, from: Checkpoint, clock: Seconds, next: Mark) -> Problem? {
+// Says why a team that was at `from` at the time `clock` can't have `next` as its next mark. It's
+// inline because it runs twice for most marks.
+inline fn step_problem(race: Race, from: Checkpoint, clock: Seconds, next: Mark) -> Problem? {
   proved require race.covers(from) and race.covers(next.at) and from.leg <= next.at.leg
   claim if from != next.at and next.at.meters != 0 {
     (result is none) == (next.clock >= clock and not is_too_fast(race, from, clock, next))
