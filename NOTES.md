@@ -31,7 +31,6 @@ disputed, even if that group start turns out to be right.
 
 ### The book and its results
 - A change of cutoff or of plan isn't a line, so it isn't in the history.
-- A time or a distance is at most 2,147,483,647, and a race has at most 2^30 legs.
 - A team with a missed exchange time has no rank at the finish, but has its place on the road. The
   others are still ranked, and the table says that it's incomplete.
 - A pace is still given to a team that lost its own sash at an earlier group start. It's unknown

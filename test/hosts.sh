@@ -5,13 +5,14 @@ set -eu
 stet build --lib c ekiden.stet -o dist/c
 
 compile() {
-  cc -O2 -Wall -Wextra -Werror -iquote dist/c "hosts/c/$1.c" dist/c/libekiden.a -pthread -o "dist/$1"
+  program=dist/$(basename "$1" .c)
+  cc -O2 -Wall -Wextra -Werror -iquote dist/c "$1" dist/c/libekiden.a -pthread -o "$program"
 }
 
-compile test_api
+compile hosts/c/test_api.c
 dist/test_api
 
-compile timebook
+compile hosts/c/timebook.c
 for name in race forecast pace shift renumbered; do
   dist/timebook < "hosts/c/$name.txt" > "dist/$name.out"
   diff "hosts/c/$name.expected" "dist/$name.out"
@@ -23,6 +24,24 @@ for name in mistakes bad_shifts comments wrong_kind; do
   diff "hosts/c/$name.expected" "dist/$name.out"
   test "$status" = 1
 done
+
+# Prints one of README.md's code blocks, given its label and which of those it is, from 1.
+readme_block() {
+  awk -v fence="\`\`\`$1" -v wanted="$2" '
+    /^```/ { is_wanted = ($0 == fence && ++count == wanted); next }
+    is_wanted' README.md
+}
+
+# README.md's examples run as shown.
+count=$(grep -c '^```commands$' README.md)
+for example in $(seq "$count"); do
+  readme_block commands "$example" | dist/timebook > dist/readme.out
+  readme_block output "$example" | diff - dist/readme.out
+done
+
+readme_block c 1 > dist/readme.c
+compile dist/readme.c
+test "$(dist/readme)" = 2200
 
 awk -v console=dist/timebook -v session=dist/session.txt -f hosts/c/timekeeper.awk
 
